@@ -1,0 +1,30 @@
+# Notes
+
+## Open questions
+
+- **May a filing arrive before the one that creates its parcel?** SPEC.md parks "any" filing that
+  names a parcel not yet created, and also wants filings on the same ground in the order received.
+  An early filing can't have both. It's parked, and takes its place on that parcel right behind the
+  filing that creates it. On every parcel that it names, it stays ahead of the later filings that
+  name that parcel.
+- **How long may a filing stay parked?** SPEC.md gives no limit, so it stays until its parcel is
+  created, the filing that would create it fails, or it's withdrawn. Meanwhile it holds later filings
+  that use any of the same names, so a merger with a misspelled parcel has to be withdrawn.
+- **Does a merger spread a restriction over the whole new parcel?** Taken as no: a restriction stays
+  on the squares that it was put on, and a parcel inherits it for just those.
+- **Does a filing on a parcel that was since split or merged pass to its successors?** Taken as no:
+  it's returned, and the reason names them.
+- **Must a parcel be in one piece?** SPEC.md says only "sets of grid squares", so that's left to the
+  reviewer.
+
+## Rules that must always hold
+
+1. Every square belongs to exactly one current parcel.
+2. A restriction stays on its ground through every split and merger, and reaches no other ground.
+3. Filings that touch the same ground take effect in the order they were received, and are never in
+   review together.
+4. Nothing takes effect unless the reviewer accepted it, and nothing takes effect twice.
+5. A filing never waits for an unrelated one, except for a free reviewer.
+6. When a split or a merger falls through, every filing that depended on it is returned, with the
+   reason.
+7. Whatever the worker has reported about a filing survives a crash or a power cut.
