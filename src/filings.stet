@@ -1,0 +1,66 @@
+// What can be filed, and how it's written in JSON.
+import json { Json }
+import ./grid
+import ./land { Square }
+
+pub type Id = Text where not it.is_empty(), "can't be empty"
+pub type Name = Text where grid.is_parcel_name(it), "must be one word, and not a dot"
+pub type Terms = Text where not it.is_blank(), "can't be blank"
+
+pub type Filing = split(Split) | merge(Merger) | restrict(Restriction)
+
+pub data Split { id: Id, parcel: Name, into: Map<Text, List<Square>> }
+  where into.all((name, _) => grid.is_parcel_name(name)), "a name must be one word, and not a dot"
+
+pub data Merger { id: Id, parcels: List<Name>, into: Name }
+pub data Restriction { id: Id, parcel: Name, restriction: Terms }
+
+pub Filing is Json { tag = :member("type") }
+
+pub fn Filing.id(self) -> Str {
+  match self {
+    :split(split) => split.id
+    :merge(merger) => merger.id
+    :restrict(restriction) => restriction.id
+  }
+}
+
+// Returns the parcels that have to exist for the filing to take effect.
+pub fn Filing.needs(self) -> List<Text> {
+  match self {
+    :split(split) => [split.parcel]
+    :merge(merger) => merger.parcels.map(name => Text(name))
+    :restrict(restriction) => [restriction.parcel]
+  }
+}
+
+pub fn Filing.creates(self) -> List<Text> {
+  match self {
+    :split(split) => split.into.keys()
+    :merge(merger) => [merger.into]
+    :restrict(_) => []
+  }
+}
+
+pub fn Filing.names(self) -> List<Text> { @needs() + @creates() }
+
+// Returns what's wrong with a filing that couldn't take effect on any map.
+pub fn Filing.defect(self) -> Text? {
+  if self is :split(split) {
+    if split.into.size < 2 { return "a split needs at least two pieces" }
+    for name, squares in split.into {
+      if squares.is_empty() { return "piece {name} has no squares" }
+    }
+  }
+
+  if self is :merge(merger) and merger.parcels.size < 2 {
+    return "a merger needs at least two parcels"
+  }
+
+  var seen = Set<Text>()
+  for name in @names() {
+    if not seen.add(name) { return "it names parcel {name} twice" }
+  }
+
+  none
+}
