@@ -1,0 +1,113 @@
+// The record of accepted filings: the current parcels, their ancestry and their restrictions.
+import json { Json }
+import ./filings { Filing, Restriction }
+import ./land { Land, Square }
+
+pub type Registry {
+  pub readonly land: Land,
+  // Restrictions are kept by square, so that splits and mergers have nothing to move. Each number
+  // is a position in `restrictions`.
+  restricted: Map<Square, List<Size>> = Map(),
+  restrictions: List<Restriction> = [],
+  origins: Map<Text, Link> = Map(),
+  pub readonly retired: Map<Text, Link> = Map(),
+}
+
+// A step in a parcel's ancestry: a split or a merger, and the parcels on its other side.
+pub data Link { filing: Text, parcels: List<Text> }
+
+// A current parcel, as it's shown to a reviewer or a user.
+pub data Parcel { name: Text, from: Link?, squares: List<Square>, restrictions: List<Encumbrance> }
+
+// A restriction on a parcel. If it covers only part of the parcel, `only_on` says which.
+pub data Encumbrance { filing: Text, restriction: Text, only_on: List<Square>? }
+
+pub Parcel is Json
+
+pub fn Registry.new(owners: Map<Square, Text>) -> Registry { Registry { land: Land.new(owners) } }
+
+pub fn Registry.is_current(self, name: Str) -> Bool { @land.parcels.has(name) }
+
+// Returns the reason that the filing can't take effect, now or after any other filing. A parcel's
+// squares never change, and its name is never used again, so waiting wouldn't help.
+pub fn Registry.objection(self, filing: Filing) -> Text? {
+  if filing.defect() is some(defect) { return defect }
+  for name in filing.needs() {
+    if @retired.get(name) is some(link) { return describe_retirement(name, link) }
+  }
+
+  for name in filing.creates() {
+    if @is_current(name) or @retired.has(name) { return "the name {name} is already taken" }
+  }
+
+  if filing is :split(split) and @is_current(split.parcel) {
+    _ = @land.plan_split(split.parcel, split.into) catch misfit {
+      return match misfit {
+        :outside((x, y)) => "square [{x},{y}] isn't in parcel {split.parcel}"
+        :repeated((x, y)) => "square [{x},{y}] is listed twice"
+        :left_out((x, y)) => "square [{x},{y}] of parcel {split.parcel} is in no piece"
+      }
+    }
+  }
+
+  none
+}
+
+pub fn describe_retirement(name: Str, link: Link) -> Text {
+  "parcel {name} no longer exists: filing {link.filing} replaced it with {link.parcels.join(", ")}"
+}
+
+// The filing's parcels have to be current, and there must be no objection to it.
+pub fn Registry.apply(edit self, filing: Filing) {
+  match filing {
+    :split(split) => {
+      @land.split(split.parcel, split.into) catch _ { panic("a misfit is an objection") }
+      @record_ancestry(filing)
+    }
+    :merge(merger) => {
+      @land.merge(filing.needs(), merger.into)
+      @record_ancestry(filing)
+    }
+    :restrict(restriction) => @restrict(restriction)
+  }
+}
+
+fn Registry.record_ancestry(edit self, filing: Filing) {
+  (parents, children) = (filing.needs(), filing.creates())
+  for name in parents {
+    @retired[name] = Link { filing: filing.id(), parcels: children }
+  }
+
+  for name in children {
+    @origins[name] = Link { filing: filing.id(), parcels: parents }
+  }
+}
+
+fn Registry.restrict(edit self, restriction: Restriction) {
+  number = @restrictions.size
+  @restrictions.push(restriction)
+  for square in @land.parcels[restriction.parcel] {
+    @restricted.get_or_insert(square, []).push(number)
+  }
+}
+
+// Describes a current parcel. Its squares are listed row by row, and its restrictions in the order
+// that they took effect.
+pub fn Registry.parcel(self, name: Str) -> Parcel {
+  require @is_current(name)
+
+  squares = @land.parcels[name].keys().sorted_by(((column, row)) => (row, column))
+  var covered = Map<Size, List<Square>>()
+  for square in squares {
+    numbers = @restricted.get(square) else continue
+    for number in numbers { covered.get_or_insert(number, []).push(square) }
+  }
+
+  restrictions = covered.keys().sorted().map(number => Encumbrance {
+    filing: @restrictions[number].id,
+    restriction: @restrictions[number].restriction,
+    only_on: if covered[number].size < squares.size { covered[number] } else { none },
+  })
+
+  Parcel { name, from: @origins.get(name), squares, restrictions }
+}
