@@ -1,0 +1,95 @@
+// Whose turn it is. Each parcel name has a line, and a filing stands in the line of every name that
+// it needs or creates. Current parcels never overlap, so the filings at the front of their lines
+// touch different ground. One that names a future parcel is behind the filing that creates it,
+// which is behind all the earlier ones on that ground, so the order carries along the parcel's
+// ancestry.
+import sorted { SortedMap }
+
+// Filings are numbered in the order that they were received.
+pub type Number = Size
+
+pub type Lines {
+  // The names of each filing that's in line.
+  names: Map<Number, List<Text>> = Map(),
+  members: Map<Text, SortedMap<Number, ()>> = Map(),
+  // The first filing to propose a name is its founder. It leads that name's line, since those that
+  // came before it can only be waiting for the parcel to exist.
+  founders: Map<Text, Number> = Map(),
+}
+
+// `founded` are those of the names that no filing has proposed before.
+pub fn Lines.join(edit self, number: Number, names: [Text], founded: [Text]) {
+  require not @names.has(number)
+
+  for name in names {
+    _ = @members.get_or_insert(name, SortedMap.new()).put(number, ())
+  }
+
+  for name in founded { @founders[name] = number }
+  @names[number] = names
+}
+
+// Returns the filings that are now at the front of the lines that it left.
+pub fn Lines.leave(edit self, number: Number) -> List<Number> {
+  names = @names.swap_remove(number) else panic("a filing leaves only once")
+  for name in names {
+    if @founders.get(name) == number { @founders.swap_remove(name) }
+    edit line = @members.get(name) else continue  // A defective filing may repeat a name.
+    _ = line.remove(number)
+    if line.is_empty() { @members.swap_remove(name) }
+  }
+
+  names.filter_map(name => @front(name))
+}
+
+pub fn Lines.has_founder(self, name: Str) -> Bool { @founders.has(name) }
+
+pub fn Lines.front(self, name: Str) -> Number? {
+  @founders.get(name) else @members.get(name)?.first()?.key
+}
+
+pub fn Lines.has_turn(self, number: Number) -> Bool {
+  @names[number].all(name => @front(name) == number)
+}
+
+// Returns the filing that's just ahead of this one in each of its lines.
+pub fn Lines.just_ahead(self, number: Number) -> List<Number> {
+  var ahead = Set<Number>()
+  for name in @names[number] {
+    founder = @founders.get(name)
+    if founder == number { continue }
+    earlier = @members[name].iter().less_than(number).descending()
+    neighbor = earlier.first_where(entry => founder != entry.key)?.key else founder
+    if neighbor is some(found) { ahead.add(found) }
+  }
+
+  ahead.keys().sorted()
+}
+
+// Returns a filing that's behind this founder in one line, while the founder waits for it through
+// others. Neither could ever have its turn. Only a founder passes anyone, so there's no other way
+// for filings to wait in a circle.
+pub fn Lines.deadlocked_with(self, founder: Number) -> Number? {
+  var passed = Set<Number>()
+  for name in @names[founder] {
+    if @founders.get(name) != founder { continue }
+    for entry in @members[name].iter() {
+      // A filing that's in no other line can't be what closes a circle.
+      if entry.key != founder and @names[entry.key].size > 1 { passed.add(entry.key) }
+    }
+  }
+
+  if passed.is_empty() { return none }
+
+  var reached = Set.of([founder]), visited = 0
+  while visited < reached.size {
+    for number in @just_ahead(reached.key_at(visited)) {
+      if passed.has(number) { return number }
+      reached.add(number)
+    }
+
+    visited += 1
+  }
+
+  none
+}
