@@ -17,6 +17,8 @@ pub type Lines {
   founders: Map<Text, Number> = Map(),
 }
 
+pub fn Lines.new() -> Lines { Lines {} }
+
 // `founded` are those of the names that no filing has proposed before.
 pub fn Lines.join(edit self, number: Number, names: [Text], founded: [Text]) {
   require not @names.has(number)

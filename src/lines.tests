@@ -1,5 +1,5 @@
 test "a filing has its turn at the front of all its lines" {
-  var lines = Lines {}
+  var lines = Lines.new()
   lines.join(0, ["A"], [])
   lines.join(1, ["B"], [])
   lines.join(2, ["A", "B", "C"], ["C"])
@@ -14,7 +14,7 @@ test "a filing has its turn at the front of all its lines" {
 }
 
 test "a founder passes those that wait for its parcel, and they keep their order" {
-  var lines = Lines {}
+  var lines = Lines.new()
   lines.join(0, ["W"], [])
   lines.join(1, ["W"], [])
   lines.join(2, ["A", "W", "E"], ["W", "E"])
@@ -25,7 +25,7 @@ test "a founder passes those that wait for its parcel, and they keep their order
 }
 
 test "a circle is found through the filings between" {
-  var lines = Lines {}
+  var lines = Lines.new()
   lines.join(0, ["W"], [])
   lines.join(1, ["W", "A", "M"], ["M"])
   lines.join(2, ["A", "B", "N"], ["N"])

@@ -28,6 +28,8 @@ pub fn Registry.new(owners: Map<Square, Text>) -> Registry { Registry { land: La
 
 pub fn Registry.is_current(self, name: Str) -> Bool { @land.parcels.has(name) }
 
+pub fn Registry.has_had(self, name: Str) -> Bool { @is_current(name) or @retired.has(name) }
+
 // Returns the reason that the filing can't take effect, now or after any other filing. A parcel's
 // squares never change, and its name is never used again, so waiting wouldn't help.
 pub fn Registry.objection(self, filing: Filing) -> Text? {
@@ -37,7 +39,7 @@ pub fn Registry.objection(self, filing: Filing) -> Text? {
   }
 
   for name in filing.creates() {
-    if @is_current(name) or @retired.has(name) { return "the name {name} is already taken" }
+    if @has_had(name) { return "the name {name} is already taken" }
   }
 
   if filing is :split(split) and @is_current(split.parcel) {

@@ -1,0 +1,154 @@
+// Takes each filing from its receipt to its outcome. It uses no ports, so the same calls always
+// leave the same docket.
+import sorted { SortedSet }
+import ./filings { Filing }
+import ./land { Square }
+import ./lines { Lines, Number }
+import ./registry { Registry }
+
+pub type Docket {
+  pub readonly registry: Registry,
+  pub readonly cases: List<Case> = [],  // by their numbers
+  numbers: Map<Text, Number> = Map(),   // by their ids
+  lines: Lines = Lines.new(),
+  // For each name that was proposed and never created, the last filing that tried.
+  abandoned: Map<Text, Number> = Map(),
+}
+
+pub data Case { filing: Filing, status: Status }
+
+pub type Status =
+  | waiting  // It's held or parked.
+  | queued   // It has its turn, and lacks only the reviewer's verdict.
+  | accepted
+  | rejected(reason: Text)
+  | returned(Return)
+
+// `cause` is the filing whose failure started a chain of returns. A filing that's returned for a
+// fault of its own has none.
+pub data Return { reason: Text, cause: Number? = none }
+
+pub type Verdict = accept | reject(reason: Text)
+
+// What a waiting filing waits for: the parcels that don't exist yet, and the filings just ahead.
+pub data Wait { missing: List<Text>, behind: List<Number> }
+
+pub fn Status.is_open(self) -> Bool { self is :waiting | :queued }
+
+pub fn Docket.new(owners: Map<Square, Text>) -> Docket { Docket { registry: Registry.new(owners) } }
+
+pub fn Docket.find(self, id: Str) -> Number? { @numbers.get(id) }
+
+pub fn Docket.wait_of(self, number: Number) -> Wait {
+  Wait {
+    missing: @cases[number].filing.needs().filter(name => not @registry.is_current(name)),
+    behind: @lines.just_ahead(number),
+  }
+}
+
+// Returns the new filing's number, and then those of any others whose status it changed.
+pub fn Docket.receive(edit self, filing: Filing) -> List<Number> {
+  require @find(filing.id()) is none
+
+  number = @cases.size
+  @lines.join(number, filing.names(), filing.creates().filter(name => @is_unheard_of(name)))
+  @numbers[filing.id()] = number
+  @cases.push(Case { filing, status: :waiting })
+
+  var changed = @advance([number])
+  while @cases[number].status is :waiting and @lines.deadlocked_with(number) is some(early) {
+    reason = "it needs a parcel from filing {filing.id()}, which came later and has to wait for it"
+    changed += @close(early, :returned(Return { reason }))
+  }
+
+  [number] + changed.filter(other => other != number)
+}
+
+// Returns this filing's number, and then those of the others whose status changed as a result.
+pub fn Docket.decide(edit self, number: Number, verdict: Verdict) -> List<Number> {
+  require @cases[number].status is :queued and @lines.has_turn(number)
+
+  match verdict {
+    :accept => {
+      @registry.apply(@cases[number].filing)
+      @close(number, :accepted)
+    }
+    :reject(reason) => @close(number, :rejected(reason))
+  }
+}
+
+fn Docket.is_unheard_of(self, name: Str) -> Bool {
+  not (@registry.has_had(name) or @abandoned.has(name) or @lines.has_founder(name))
+}
+
+fn Docket.close(edit self, number: Number, outcome: Status) -> List<Number> {
+  [number] + @advance(@take_out_of_line(number, outcome))
+}
+
+// Returns the filings that moved to the front of a line.
+fn Docket.take_out_of_line(edit self, number: Number, outcome: Status) -> List<Number> {
+  @cases[number].status = outcome
+  for name in @cases[number].filing.creates() {
+    if @registry.has_had(name) { @abandoned.swap_remove(name) } else { @abandoned[name] = number }
+  }
+
+  @lines.leave(number)
+}
+
+// Queues or returns each of these filings that no longer has to wait, and then those that a return
+// moves up. Returns the ones whose status changed.
+fn Docket.advance(edit self, moved_up: [Number]) -> List<Number> {
+  var to_examine = SortedSet.of(moved_up), changed = List<Number>()
+  while to_examine.pop_first() is some(number) {
+    if @cases[number].status is not :waiting { continue }
+    if @reason_to_return(number) is some(reason) {
+      for next in @take_out_of_line(number, :returned(reason)) { _ = to_examine.add(next) }
+      changed.push(number)
+    } else if @can_be_reviewed(number) {
+      @cases[number].status = :queued
+      changed.push(number)
+    }
+  }
+
+  changed
+}
+
+fn Docket.can_be_reviewed(self, number: Number) -> Bool {
+  @lines.has_turn(number) and @cases[number].filing.needs().all(name => @registry.is_current(name))
+}
+
+fn Docket.reason_to_return(self, number: Number) -> Return? {
+  filing = @cases[number].filing
+  if @registry.objection(filing) is some(reason) { return Return { reason } }
+  for name in filing.needs() {
+    // Until it leads the line, a filing ahead of it may still create the parcel.
+    if @abandoned.get(name) is some(creator) and @lines.front(name) == number {
+      return @never_created(name, creator)
+    }
+  }
+
+  none
+}
+
+fn Docket.never_created(self, name: Str, creator: Number) -> Return {
+  cause = if @cases[creator].status is :returned(Return { cause: some(first), .. }) {
+    first
+  } else {
+    creator
+  }
+
+  id = @cases[cause].filing.id()
+  failure = match @cases[cause].status {
+    :rejected(reason) => "filing {id} was rejected: {reason}"
+    :returned(own) => "filing {id} was returned: {own.reason}"
+    :waiting | :queued | :accepted => panic("only a filing that fails abandons a name")
+  }
+
+  between = if cause == creator {
+    ""
+  } else {
+    "filing {@cases[creator].filing.id()} was returned after "
+  }
+
+  Return { reason: "parcel {name} was never created, because {between}{failure}", cause }
+}
