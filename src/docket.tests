@@ -1,4 +1,6 @@
+import random
 import ./grid
+import ./model { Model, Planned }
 import ./samples { merge, restrict, split }
 
 fn docket_with(received: [Filing]) -> Docket {
@@ -118,4 +120,130 @@ test "a parked filing is returned if the one that it needs would wait for it" {
 test "filings that each need the other's parcel are both returned" {
   docket = docket_with([merge("M1", "X A", "Y"), merge("M2", "Y B", "X")])
   expect docket.cases.all(case => case.status is :returned(_))
+}
+
+// Receives the filings in order, with verdicts at random moments between them. After every step, it
+// checks the docket against a model that gets the same filings as they take effect. Returns the
+// docket, and the number and the ground of each filing that took effect, in that order.
+fn play(edit rng: random.Rng, planned: [Planned]) -> (Docket, List<(Number, List<Square>)>) {
+  var docket = Docket.new(grid.parse(model.map_text)), expected = Model.new()
+  var effects = List<(Number, List<Square>)>()
+  eagerness = rng.below(10)
+  loop {
+    before = docket.cases
+    queued = numbers_where(docket, status => status is :queued)
+    is_all_received = before.size == planned.size
+    if is_all_received and queued.is_empty() { return (docket, effects) }
+
+    changed = if not is_all_received and (queued.is_empty() or rng.below(10) >= eagerness) {
+      docket.receive(planned[before.size].filing)
+    } else {
+      number = queued[rng.below(queued.size)]
+      Planned { filing, is_approved } = planned[number]
+      if is_approved { effects.push((number, expected.apply(filing))) }
+      docket.decide(number, if is_approved { :accept } else { :reject("no") })
+    }
+
+    for number, case in docket.cases {
+      expect changed.count(other => other == number)
+        == if before.get(number) == case { 0 } else { 1 }
+      if before.get(number) is some(was) and not was.status.is_open() { expect case == was }
+    }
+
+    check_against(docket, expected)
+  }
+}
+
+fn numbers_where(docket: Docket, is_wanted: fn(Status) -> Bool) -> List<Number> {
+  var numbers = List<Number>()
+  for number, case in docket.cases {
+    if is_wanted(case.status) { numbers.push(number) }
+  }
+
+  numbers
+}
+
+fn check_against(docket: Docket, expected: Model) {
+  expect docket.registry.land.parcels.values().sum(squares => squares.size) == expected.plots.size
+  for column, plot in expected.plots {
+    parcel = docket.registry.parcel(plot.parcel)
+    expect parcel.squares == expected.ground(plot.parcel)
+    here = parcel.restrictions.filter(found => (found.only_on else parcel.squares).has((column, 0)))
+    expect here.map(found => found.filing) == plot.restrictions
+  }
+
+  var in_review = Set<Square>()
+  for number in numbers_where(docket, status => status is :queued) {
+    var trial = copy expected
+    for square in trial.apply(docket.cases[number].filing) { expect in_review.add(square) }
+  }
+
+  // A filing waits only for a parcel that doesn't exist, or for an earlier one with a name in
+  // common or the one that first proposed such a name.
+  for number in numbers_where(docket, status => status is :waiting) {
+    filing = docket.cases[number].filing
+    expect filing.needs().any(name => expected.ground(name).is_empty())
+      or numbers_where(docket, status => status.is_open()).any(other => {
+        rival = docket.cases[other].filing
+        shared = if other < number { rival.names() } else { rival.creates() }
+        other != number and shared.any(name => filing.names().has(name))
+      })
+  }
+}
+
+test "whatever the timing, the outcome is that of one filing at a time" (seed: u64) {
+  var rng = random.new(seed)
+  planned = model.plan(edit rng, 30)
+  (docket, effects) = play(edit rng, planned)
+
+  var serial = Model.new()
+  for number, Planned { filing, is_approved } in planned {
+    status = docket.cases[number].status
+    if not serial.allows(filing) {
+      expect status is :returned(_)
+    } else if is_approved {
+      expect status is :accepted
+      _ = serial.apply(filing)
+    } else {
+      expect status is :rejected(_)
+    }
+  }
+
+  check_against(docket, serial)
+  for at, (number, ground) in effects {
+    for (earlier, other) in effects[..at] {
+      if ground.any(square => other.has(square)) { expect earlier < number }
+    }
+  }
+}
+
+test "filings that come early keep all the order that they can, and never deadlock" (seed: u64) {
+  var rng = random.new(seed)
+  var planned = model.plan(edit rng, 20)
+  for _ in 0..1 + rng.below(10) { planned.swap(rng.below(20), rng.below(20)) }
+  planned.truncate(15 + rng.below(6))  // So some parcels are never proposed.
+  (docket, effects) = play(edit rng, planned)
+
+  // A filing is passed only by the ones that made its parcels, and those received before them.
+  var latest_ancestor = Map<Text, Number>()
+  for at, (number, ground) in effects {
+    filing = planned[number].filing
+    var latest = number
+    for name in filing.needs() { latest = max(latest, latest_ancestor.get(name) else 0) }
+    for name in filing.creates() { latest_ancestor[name] = latest }
+    for (passer, other) in effects[..at] {
+      if ground.any(square => other.has(square)) { expect passer <= latest }
+    }
+  }
+
+  // Whatever still waits can be traced to a parcel that no filing has proposed.
+  known = Model.new().used_names + planned.flat_map(each_one => each_one.filing.creates())
+  var stuck = numbers_where(docket, status => status.is_open())
+  while stuck.find_where(number => docket.wait_of(number).behind.all(n => not stuck.has(n)))
+      is some(at) {
+    wait = docket.wait_of(stuck.remove(at))
+    expect not wait.behind.is_empty() or wait.missing.any(name => not known.has(name))
+  }
+
+  expect stuck.is_empty()
 }
