@@ -23,6 +23,7 @@ pub type Status =
   | accepted
   | rejected(reason: Text)
   | returned(Return)
+  | withdrawn
 
 // `cause` is the filing whose failure started a chain of returns. A filing that's returned for a
 // fault of its own has none.
@@ -75,6 +76,13 @@ pub fn Docket.decide(edit self, number: Number, verdict: Verdict) -> List<Number
     }
     :reject(reason) => @close(number, :rejected(reason))
   }
+}
+
+// Returns the same as `decide`.
+pub fn Docket.withdraw(edit self, number: Number) -> List<Number> {
+  require @cases[number].status.is_open()
+
+  @close(number, :withdrawn)
 }
 
 fn Docket.is_unheard_of(self, name: Str) -> Bool {
@@ -141,6 +149,7 @@ fn Docket.never_created(self, name: Str, creator: Number) -> Return {
   failure = match @cases[cause].status {
     :rejected(reason) => "filing {id} was rejected: {reason}"
     :returned(own) => "filing {id} was returned: {own.reason}"
+    :withdrawn => "filing {id} was withdrawn"
     :waiting | :queued | :accepted => panic("only a filing that fails abandons a name")
   }
 

@@ -122,6 +122,20 @@ test "filings that each need the other's parcel are both returned" {
   expect docket.cases.all(case => case.status is :returned(_))
 }
 
+test "a withdrawal frees the ground that a filing held, and returns what depended on it" {
+  var docket = docket_with([merge("M", "Typo B", "N"), restrict("RB", "B"), restrict("RN", "N")])
+  expect docket.queued() == ""
+  expect docket.withdraw(0) == [0, 1, 2]
+  expect docket.queued() == "RB"
+  expect docket.why_returned("RN") == "parcel N was never created, because filing M was withdrawn"
+}
+
+test "a withdrawal from the middle of a line doesn't let anyone pass" {
+  var docket = docket_with([restrict("R1", "A"), restrict("R2", "A"), restrict("R3", "A")])
+  expect docket.withdraw(1) == [1]
+  expect docket.queued() == "R1" and docket.wait_of(2).behind == [0]
+}
+
 // Receives the filings in order, with verdicts at random moments between them. After every step, it
 // checks the docket against a model that gets the same filings as they take effect. Returns the
 // docket, and the number and the ground of each filing that took effect, in that order.
