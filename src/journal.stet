@@ -1,0 +1,128 @@
+// The registry's file. Its first line has the original map, and each later one has a batch of
+// entries. A line is a checksum, a space and JSON. The docket is rebuilt by applying the entries in
+// order, so a change to the docket's rules has to leave the outcomes of old journals as they were.
+import crc
+import io
+import json { Json }
+import ./docket { Docket }
+import ./filings { Filing }
+import ./grid
+import ./lines { Number }
+
+data Header { map: Text }
+
+pub type Entry =
+  | received(Filing)
+  | accepted(id: Text)
+  | rejected(id: Text, reason: Text)
+  | withdrawn(id: Text)
+
+Header is Json { is_saved = true }
+pub Entry is Json { is_saved = true }
+
+pub data Damaged { line_number: Int }
+
+// The only writer of a registry's file. It keeps other writers out until it's dropped.
+pub type Journal { file: io.Appender }
+
+// Returns the filings whose status changed, or none if the entry doesn't fit this docket.
+pub fn Entry.apply_to(self, edit state: Docket) -> List<Number>? {
+  match self {
+    :received(filing) => if state.find(filing.id()) is none { state.receive(filing) } else { none }
+    :accepted(id) => state.decide(try find_queued(state, id), :accept)
+    :rejected(id, reason) => state.decide(try find_queued(state, id), :reject(reason))
+    :withdrawn(id) => {
+      number = try state.find(id)
+      if state.cases[number].status.is_open() { state.withdraw(number) } else { none }
+    }
+  }
+}
+
+fn find_queued(state: Docket, id: Str) -> Number? {
+  number = try state.find(id)
+  if state.cases[number].status is :queued { number } else { none }
+}
+
+pub fn create(path: Path, map: Str) {
+  _ = grid.parse(map)
+  io.save_new(path, seal(json.encode(Header { map })))
+}
+
+// Rebuilds the docket without waiting for a worker. After each entry, it passes `observe` the
+// filings that changed.
+pub fn read<E>(path: Path, observe: fn(Docket, [Number]) fails E) -> Docket {
+  replay(io.open(path), observe).0
+}
+
+pub fn open(path: Path) -> (Journal, Docket) {
+  _ = io.open(path)  // An appender would create a missing file.
+  var file = io.open_appender(path, wait: 0s)
+  (state, end) = replay(file.file, (_, _) => {})
+  if end < file.size {
+    Log.line("dropping an unfinished write from the end of the registry")
+  }
+
+  file.cut_to(end)
+
+  // The last worker may have been killed just before it synced what this one will build on.
+  io.sync(path)
+  (Journal { file }, state)
+}
+
+// Once this returns, the entries survive a power cut. Until then, all or none of them do.
+pub fn Journal.record(edit self, entries: List<Entry>) {
+  if entries.is_empty() { return }
+  @file.add(seal(json.encode(entries)))
+  @file.sync()
+}
+
+fn checksum(payload: [u8]) -> Text { Int(crc.crc32c(0, payload)).hex(8) }
+
+fn seal(payload: Str) -> Text { "{checksum(payload)} {payload}\n" }
+
+fn unseal(line: [u8]) -> Str? {
+  (sum, rest) = (try line.strip_suffix("\n")).cut(' ')
+  payload = try rest
+  if sum == checksum(payload).bytes { payload.utf8() } else { none }
+}
+
+// Returns the docket, and where the last whole line ends. A crash can only spoil the last write, so
+// a bad line that's followed by a good one is damage.
+fn replay<E>(file: io.File, observe: fn(Docket, [Number]) fails E) -> (Docket, Size) {
+  var reader = file.reader(), line_number = 1, first_bad_line: Int? = none
+  first_line = next_line(edit reader) else fail Damaged { line_number }
+  var state = start_from(first_line) else fail Damaged { line_number }
+  var end = first_line.size
+  while next_line(edit reader) is some(line) {
+    line_number += 1
+    payload = unseal(line) else {
+      first_bad_line = first_bad_line else line_number
+      continue
+    }
+
+    if first_bad_line is some(bad) { fail Damaged { line_number: bad } }
+    entries = json.try_decode<List<Entry>>(payload) else fail Damaged { line_number }
+    for entry in entries {
+      changed = entry.apply_to(edit state) else fail Damaged { line_number }
+      observe(state, changed)
+    }
+
+    end += line.size
+  }
+
+  (state, end)
+}
+
+// Keeps the line's ending, since a line without one is unfinished.
+fn next_line(edit reader: io.Reader) -> List<u8>? {
+  start = reader.position()
+  var line = try reader.read_until('\n')
+  if reader.position() - start > line.size { line.push('\n') }
+  line
+}
+
+fn start_from(first_line: [u8]) -> Docket? {
+  header = try json.try_decode<Header>(try unseal(first_line))
+  owners = grid.parse(header.map) catch _ { return none }
+  Docket.new(owners)
+}

@@ -1,0 +1,66 @@
+import system { FakeDisk, FakeLog }
+import ./samples { restrict }
+
+with Fs, Disk, FileInfo, FileControl = FakeDisk.new(), Log = FakeLog.new()
+
+fn add(entries: List<Entry>) {
+  var (journal, _) = open("registry")
+  journal.record(entries)
+}
+
+fn statuses() -> List<docket.Status> {
+  read("registry", (_, _) => {}).cases.map(case => case.status)
+}
+
+fn create_with_two_batches() {
+  create("registry", "A B")
+  add([:received(restrict("R1", "A")), :received(restrict("R2", "A"))])
+  add([:accepted("R1")])
+}
+
+test "the docket is rebuilt from every kind of entry" {
+  create_with_two_batches()
+  add([:rejected("R2", "no\nroad"), :received(restrict("R3", "X")), :withdrawn("R3")])
+  expect statuses() == [:accepted, :rejected("no\nroad"), :withdrawn]
+}
+
+test "an unfinished last write is dropped, wherever it was cut" {
+  create_with_two_batches()
+  lost = each(1..seal(`[{"accepted":"R1"}]`).size)
+  size = Fs.files["registry"].size
+  Fs.files["registry"].truncate(size - lost)
+  expect statuses() == [:queued, :waiting]
+  add([:rejected("R1", "no")])
+  expect statuses() == [:rejected("no"), :queued]
+}
+
+test "damage before the last write is reported, and the file is left alone" {
+  create_with_two_batches()
+  at = Fs.files["registry"].find_bytes("terms") else panic("the filing is there")
+  Fs.files["registry"][at] = 'T'
+  before = copy Fs.files["registry"]
+  expect add([]) fails Damaged { line_number: 2 }
+  expect Fs.files["registry"] == before
+}
+
+test "an entry that doesn't fit the docket is damage" {
+  create_with_two_batches()
+  add([
+    each(Entry.accepted("R1"), :accepted("X"), :withdrawn("R1"), :received(restrict("R1", "B"))),
+  ])
+  expect statuses() fails Damaged { line_number: 4 }
+}
+
+test "another kind of file isn't taken for a registry, and a missing one isn't created" {
+  expect add([]) fails io.Error { reason: :missing, .. }
+  expect Fs.files.is_empty()
+  Fs.files["registry"] = each("", "A B\n").bytes
+  expect add([]) fails Damaged { line_number: 1 }
+}
+
+test "there's one writer at a time, and readers don't wait for it" {
+  create_with_two_batches()
+  _writer = open("registry")
+  expect add([]) fails io.Error { reason: :busy, .. }
+  expect statuses() == [:accepted, :queued]
+}
