@@ -1,0 +1,55 @@
+// The outside review. It's a program that reads one filing on its standard input, and prints
+// `accept`, or `reject` and a reason.
+import exec
+import json { Json }
+import system
+import ./docket { Verdict }
+import ./filings { Filing }
+import ./registry { Parcel }
+
+pub data Reviewer { program: Setting, timeout: Duration }
+
+// A filing, and the parcels that it would change, as they are now.
+pub data Brief { filing: Filing, parcels: List<Parcel> }
+
+pub Brief is Json
+
+// A reviewer that breaks hasn't rejected anything.
+pub type Answer = verdict(Verdict) | no_verdict(problem: Text)
+
+pub data CannotRun { reason: Text }
+
+pub fn Reviewer.check(self) {
+  exec.check_exists("{@program}") catch e { fail CannotRun { reason: "{@program}: {e}" } }
+}
+
+pub fn Reviewer.ask(self, brief: Brief) -> Answer {
+  options = exec.Start {
+    error: :inherit,
+    // A review that's stopped takes whatever it started with it.
+    group: :tree(0s),
+    input_permit: exec.any_input(),
+  }
+
+  input = "{json.encode(brief)}\n"
+  run = exec.run("{@program}", options, timeout: @timeout, input: input.bytes) catch e {
+    return :no_verdict("{e.reason}")
+  }
+
+  match run.status {
+    :exited(0) => parse_answer(run.unchecked_output)
+    else => :no_verdict("it exited with code {run.code()}")
+  }
+}
+
+fn parse_answer(output: [u8]) -> Answer {
+  text = output.utf8_lossy()
+  answer = text.trim()
+  if answer == "accept" { return :verdict(:accept) }
+  if answer == "reject" { return :verdict(:reject("no reason was given")) }
+  if answer.words().first() == "reject" {
+    return :verdict(:reject(answer.trim_prefix("reject").trim()))
+  }
+
+  :no_verdict("it printed neither accept nor reject")
+}
