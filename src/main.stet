@@ -51,7 +51,7 @@ fn show(state: Docket, only: Text?) {
 fn list_pending(state: Docket) {
   io.with_stdout(
     add => for number, case in state.cases {
-      if case.status.is_open() { add(notices.status_of(state, number).line()) }
+      if case.status.is_open() { add(notices.status_of(state, number).to_line()) }
     }
   )
 }

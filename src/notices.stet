@@ -4,11 +4,23 @@ import ./docket { Docket }
 import ./lines { Number }
 import ./registry { Parcel }
 
-pub type Event = parked | held | queued | accepted | rejected | returned | withdrawn
+pub type Event =
+  | parked
+  | held
+  | queued
+  | reviewing
+  | accepted
+  | rejected
+  | returned
+  | withdrawn
+  | duplicate  // A line of input repeats an earlier one, and changes nothing.
+  | refused    // A line of input can't be used, and changes nothing.
 
 pub data Notice {
-  id: Text,
+  id: Text? = none,
+  line: Int? = none,  // the line of input that's refused
   event: Event,
+  status: Event? = none,        // where a repeated filing stands
   missing: List<Text>? = none,  // the parcels that it needs and that don't exist yet
   behind: List<Text>? = none,   // the filings that are just ahead of it
   cause: Text? = none,          // the filing whose failure it was returned for
@@ -18,7 +30,7 @@ pub data Notice {
 
 pub Notice is Json
 
-pub fn Notice.line(self) -> Text { "{json.encode(self)}\n" }
+pub fn Notice.to_line(self) -> Text { "{json.encode(self)}\n" }
 
 // Says where a filing stands.
 pub fn status_of(state: Docket, number: Number) -> Notice {
@@ -54,7 +66,7 @@ pub fn report_changes(state: Docket, changed: [Number]) -> Text {
       notice.created = unless_empty(names.map(name => state.registry.parcel(name)))
     }
 
-    report.add(notice.line())
+    report.add(notice.to_line())
   }
 
   report

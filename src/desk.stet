@@ -1,0 +1,130 @@
+// The worker's decisions: what to do with each line of input and each answer, and which review to
+// start next. It uses no ports, and leaves what has to be saved and printed in a batch.
+import json { Json }
+import sorted { SortedSet }
+import ./docket { Docket }
+import ./filings { Filing, Merger, Restriction, Split }
+import ./journal { Entry }
+import ./lines { Number }
+import ./notices { Notice }
+import ./reviewer { Answer, Brief }
+
+// A line of input.
+type Request = split(Split) | merge(Merger) | restrict(Restriction) | withdraw(Withdrawal)
+data Withdrawal { id: Text }
+
+Request is Json { tag = :member("type") }
+
+pub type Desk {
+  pub readonly state: Docket,
+  max_reviews: Size,
+  to_review: SortedSet<Number>,
+  in_review: Set<Number> = Set(),
+  has_input_ended: Bool = false,
+  pub readonly refused_lines: Int = 0,
+  batch: Batch = Batch {},
+}
+
+// The entries have to be saved before the output is printed.
+pub data Batch { entries: List<Entry> = [], output: Text = "", warnings: List<Text> = [] }
+
+pub data Assignment { number: Number, brief: Brief }
+
+// Reviews that an earlier run didn't finish are started again.
+pub fn Desk.new(take state: Docket, max_reviews: Size) -> Desk {
+  var to_review = SortedSet<Number>.new()
+  for number, case in state.cases {
+    if case.status is :queued { _ = to_review.add(number) }
+  }
+
+  Desk { state, max_reviews, to_review }
+}
+
+pub fn Desk.handle_line(edit self, line_number: Int, line: [u8]) {
+  if line.trim().is_empty() { return }
+  request = json.decode_strict<Request>(line) catch e { return @refuse(line_number, none, "{e}") }
+  match take request {
+    :split(split) => @receive(line_number, :split(split))
+    :merge(merger) => @receive(line_number, :merge(merger))
+    :restrict(restriction) => @receive(line_number, :restrict(restriction))
+    :withdraw(withdrawal) => @withdraw(line_number, withdrawal.id)
+  }
+}
+
+fn Desk.receive(edit self, line_number: Int, take filing: Filing) {
+  number = @state.find(filing.id()) else return @enter(:received(filing))
+  if @state.cases[number].filing == filing { return @note_duplicate(number) }
+  @refuse(line_number, filing.id(), "a different filing already has this id")
+}
+
+fn Desk.withdraw(edit self, line_number: Int, id: Str) {
+  number =
+    @state.find(id) else return @refuse(line_number, id, "there's no such filing to withdraw")
+  status = @state.cases[number].status
+  if status is :withdrawn { return @note_duplicate(number) }
+  if not status.is_open() {
+    return @refuse(line_number, id, "it's too late to withdraw it")
+  }
+
+  // The next filing on this ground would go to review while this one is still there.
+  if @in_review.has(number) {
+    return @refuse(line_number, id, "it can't be withdrawn during its review")
+  }
+
+  _ = @to_review.remove(number)
+  @enter(:withdrawn(id))
+}
+
+fn Desk.note_duplicate(edit self, number: Number) {
+  current = notices.status_of(@state, number)
+  @announce(Notice { ..current, event: :duplicate, status: current.event })
+}
+
+fn Desk.refuse(edit self, line_number: Int, take id: Text?, reason: Str) {
+  @refused_lines += 1
+  @announce(Notice { id, line: line_number, event: :refused, reason })
+}
+
+fn Desk.announce(edit self, notice: Notice) { @batch.output.add(notice.to_line()) }
+
+// Every change to the docket goes through here, so that the journal can repeat it.
+fn Desk.enter(edit self, take entry: Entry) {
+  changed = entry.apply_to(edit @state) else panic("the desk only makes entries that fit")
+  @batch.entries.push(entry)
+  @batch.output.add(notices.report_changes(@state, changed))
+  for number in changed {
+    if @state.cases[number].status is :queued { _ = @to_review.add(number) }
+  }
+}
+
+pub fn Desk.end_input(edit self) { @has_input_ended = true }
+
+// Returns the oldest queued filing, if a reviewer is free.
+pub fn Desk.start_review(edit self) -> Assignment? {
+  if @in_review.size >= @max_reviews { return none }
+  number = try @to_review.pop_first()
+  @in_review.add(number)
+  filing = @state.cases[number].filing
+  @announce(Notice { id: filing.id(), event: :reviewing })
+  parcels = filing.needs().map(name => @state.registry.parcel(name))
+  Assignment { number, brief: Brief { filing, parcels } }
+}
+
+pub fn Desk.end_review(edit self, number: Number, answer: Answer) {
+  require @in_review.has(number)
+
+  @in_review.swap_remove(number)
+  id = Text(@state.cases[number].filing.id())
+  match answer {
+    :verdict(:accept) => @enter(:accepted(id))
+    :verdict(:reject(reason)) => @enter(:rejected(id, reason))
+    :no_verdict(problem) => @batch.warnings.push("the review of {id} failed: {problem}")
+  }
+}
+
+pub fn Desk.take_batch(edit self) -> Batch { replace(edit @batch, Batch {}) }
+
+// Returns true if nothing more can happen in this run.
+pub fn Desk.is_finished(self) -> Bool {
+  @has_input_ended and @in_review.is_empty() and @to_review.is_empty()
+}
