@@ -21,6 +21,7 @@ Header is Json { is_saved = true }
 pub Entry is Json { is_saved = true }
 
 pub data Damaged { line_number: Int }
+pub data InUse {}
 
 // The only writer of a registry's file. It keeps other writers out until it's dropped.
 pub type Journal { file: io.Appender }
@@ -56,7 +57,7 @@ pub fn read<E>(path: Path, observe: fn(Docket, [Number]) fails E) -> Docket {
 
 pub fn open(path: Path) -> (Journal, Docket) {
   _ = io.open(path)  // An appender would create a missing file.
-  var file = io.open_appender(path, wait: 0s)
+  var file = io.open_appender(path, wait: 0s) catch io.Error { reason: :busy, .. } { fail InUse {} }
   (state, end) = replay(file.file, (_, _) => {})
   if end < file.size {
     Log.line("dropping an unfinished write from the end of the registry")

@@ -61,6 +61,6 @@ test "another kind of file isn't taken for a registry, and a missing one isn't c
 test "there's one writer at a time, and readers don't wait for it" {
   create_with_two_batches()
   _writer = open("registry")
-  expect add([]) fails io.Error { reason: :busy, .. }
+  expect add([]) fails InUse {}
   expect statuses() == [:accepted, :queued]
 }

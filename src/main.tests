@@ -1,8 +1,48 @@
 // These tests run the real main on a simulated machine.
-import server/scenarios { CommandResult, check_all_or_nothing, read_file, run_command }
+import exec
+import tasks
+import server/scenarios {
+  CommandResult, becomes_true, check_all_or_nothing, read_file, run_command, start_command,
+}
+import ./filings { Filing }
+import ./samples { merge, restrict, split }
+
+// What the fake reviewer does, and has done, for each filing's id.
+shared type Board {
+  delays: Map<Text, Duration> = Map(),
+  rejects: Set<Text> = Set(),
+  log: List<Text> = [],
+}
+
+port Reviews {
+  begin(id: Str) -> Duration
+  end(id: Str) -> Text
+}
+
+Board is Reviews {
+  fn begin(edit self, id: Str) -> Duration {
+    @log.push("+{id}")
+    @delays.get(id) else 1m
+  }
+
+  fn end(edit self, id: Str) -> Text {
+    @log.push("-{id}")
+    if @rejects.has(id) { "reject no road" } else { "accept" }
+  }
+}
+
+with Reviews = Board {}
+
+fn fake_reviewer() -> u8 {
+  brief = json.decode<reviewer.Brief>(io.read_stdin() catch _ { return 1 }) catch _ { return 1 }
+  if tasks.sleep(Reviews.begin(brief.filing.id())) is not :woke { return 1 }
+  Console.print(Reviews.end(brief.filing.id()))
+  0
+}
 
 fn with_map(scene: fn()) {
-  scenarios.run(main, autostart: false, files: [("map", "A A B C\n"), ("blank", ".\n")], scene)
+  files: [(Str, [u8])] = [("map", "A A B C\n"), ("blank", ".\n")]
+  scenarios.run(main, autostart: false, files: files, other_programs: _ => fake_reviewer(), scene)
 }
 
 fn with_registry(scene: fn()) {
@@ -42,4 +82,108 @@ test "mistakes are explained, and no registry is overwritten" with scenarios {
 
 test "whatever fails, a registry is created whole or not at all" with scenarios {
   with_map(() => check_all_or_nothing("init land map", reads: ["map land"]))
+}
+
+const work_command = "work land --reviewer review"
+
+fn as_input(filed: [Filing]) -> Text { filed.map(filing => "{json.encode(filing)}\n").join("") }
+
+fn work_on(filed: [Filing], options: Str = "") -> CommandResult {
+  run_command("{work_command} {options}".trim(), input: as_input(filed))
+}
+
+// Shortens each notice to its id and its event.
+fn events(output: Str) -> List<Text> {
+  output.lines().map(line => {
+    notice = json.decode<notices.Notice>(line) catch e { panic("{e}") }
+    "{notice.id else "-"} {notice.event.name}"
+  })
+}
+
+fn split_a() -> Filing { split("S", "A", [("W", "0"), ("E", "1")]) }
+
+// A restriction, a split, a merger across the old border, and a filing that's unrelated to them.
+fn story() -> List<Filing> {
+  [restrict("R", "A"), split_a(), merge("M", "E B", "N"), restrict("U", "C")]
+}
+
+test "unrelated filings are reviewed together, and the rest in order" with scenarios {
+  with_registry(() => {
+    Reviews.delays["U"] = 150s
+    worked = work_on(story())
+    expect worked.exit_code == 0 and worked.stderr == ""
+    expect Reviews.log[..2].sorted() == ["+R", "+U"]
+    expect Reviews.log[2..] == ["-R", "+S", "-S", "+M", "-U", "-M"]
+    expect run_command("map land").stdout == "W  N  N  C\n"
+    expect run_command("show land N").stdout.trim()
+      == `{"name":"N","from":{"filing":"M","parcels":["E","B"]},"squares":[[1,0],[2,0]],"restrictions":[{"filing":"R","restriction":"terms of R","only_on":[[1,0]]}]}`
+    expect run_command("show land A")
+      == failure(1, "parcel A no longer exists: filing S replaced it with W, E")
+    expect run_command("history land").stdout.lines()
+      == worked.stdout.lines().filter(line => not line.contains("reviewing"))
+  })
+}
+
+test "no more reviews run at once than --jobs allows" with scenarios {
+  with_registry(() => {
+    Reviews.delays["2"] = 1h
+    filed = [restrict("1", "A"), restrict("2", "B"), restrict("3", "C")]
+    expect work_on(filed, "--jobs 2").exit_code == 0
+    expect Reviews.log[2..] == ["-1", "+3", "-3", "-2"]
+  })
+}
+
+test "a rejected split's dependents are returned without a review" with scenarios {
+  with_registry(() => {
+    Reviews.rejects.add("S")
+    worked = work_on([split_a(), merge("M", "E B", "N"), restrict("R", "N")])
+    expect worked.exit_code == 0 and Reviews.log == ["+S", "-S"]
+    expect events(worked.stdout).last_items(3) == ["S rejected", "M returned", "R returned"]
+    expect run_command("map land").stdout == "A  A  B  C\n"
+  })
+}
+
+test "a parked filing waits for a later run" with scenarios {
+  with_registry(() => {
+    parked = `{"id":"R","event":"parked","missing":["W"]}` + "\n"
+    expect work_on([restrict("R", "W")])
+      == CommandResult { stdout: parked, stderr: "parcels: filings still parked or held: 1\n" }
+    expect run_command("pending land").stdout == parked
+    expect events(work_on([split_a()]).stdout).last() == "R accepted"
+  })
+}
+
+test "filings are handled as they arrive, by one worker at a time" with scenarios {
+  with_registry(() => {
+    running = start_command(work_command)
+    running.type_text(as_input([split_a()]))
+    expect becomes_true(2m, () => events(running.stdout()).has("S accepted"))
+    expect run_command("map land").stdout == "W  E  B  C\n"
+    expect work_on([]) == failure(2, "another worker is using this registry")
+
+    running.type_text("nonsense\n" + as_input([restrict("R", "W")]))
+    running.close_input()
+    expect running.wait_for_exit(2m) == 1
+    expect events(running.stdout())[3..] == ["- refused", "R queued", "R reviewing", "R accepted"]
+  })
+}
+
+test "a review that was interrupted is done by the next run" with scenarios {
+  with_registry(() => {
+    running = start_command(work_command)
+    running.type_text(as_input([split_a()]))
+    expect becomes_true(1s, () => Reviews.log == ["+S"])
+    running.signal(each(:term, :kill))
+    expect running.wait_for_exit(1m) is not none
+    expect events(work_on([]).stdout) == ["S reviewing", "S accepted"]
+    expect Reviews.log == ["+S", "+S", "-S"]
+  })
+}
+
+test "a missing reviewer is reported before any filing is taken" with scenarios {
+  with_registry(() => {
+    Exec.only_scripts = true
+    expect work_on(story())
+      == failure(2, "the reviewer can't be run: review: no such file or folder")
+  })
 }
