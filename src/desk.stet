@@ -7,6 +7,7 @@ import ./filings { Filing, Merger, Restriction, Split }
 import ./journal { Entry }
 import ./lines { Number }
 import ./notices { Notice }
+import ./retries { Retries }
 import ./reviewer { Answer, Brief }
 
 // A line of input.
@@ -20,6 +21,7 @@ pub type Desk {
   max_reviews: Size,
   to_review: SortedSet<Number>,
   in_review: Set<Number> = Set(),
+  retries: Retries = Retries.new(),
   has_input_ended: Bool = false,
   pub readonly refused_lines: Int = 0,
   batch: Batch = Batch {},
@@ -72,6 +74,7 @@ fn Desk.withdraw(edit self, line_number: Int, id: Str) {
   }
 
   _ = @to_review.remove(number)
+  @retries.forget(number)
   @enter(:withdrawn(id))
 }
 
@@ -97,10 +100,16 @@ fn Desk.enter(edit self, take entry: Entry) {
   }
 }
 
-pub fn Desk.end_input(edit self) { @has_input_ended = true }
+pub fn Desk.end_input(edit self) {
+  @has_input_ended = true
+  @retries.wind_down()
+}
+
+pub fn Desk.next_retry(self) -> MonotonicTime? { @retries.next_time() }
 
 // Returns the oldest queued filing, if a reviewer is free.
-pub fn Desk.start_review(edit self) -> Assignment? {
+pub fn Desk.start_review(edit self, now: MonotonicTime) -> Assignment? {
+  while @retries.pop_due(now) is some(due) { _ = @to_review.add(due) }
   if @in_review.size >= @max_reviews { return none }
   number = try @to_review.pop_first()
   @in_review.add(number)
@@ -110,15 +119,24 @@ pub fn Desk.start_review(edit self) -> Assignment? {
   Assignment { number, brief: Brief { filing, parcels } }
 }
 
-pub fn Desk.end_review(edit self, number: Number, answer: Answer) {
+pub fn Desk.end_review(edit self, number: Number, answer: Answer, now: MonotonicTime) {
   require @in_review.has(number)
 
   @in_review.swap_remove(number)
   id = Text(@state.cases[number].filing.id())
   match answer {
-    :verdict(:accept) => @enter(:accepted(id))
-    :verdict(:reject(reason)) => @enter(:rejected(id, reason))
-    :no_verdict(problem) => @batch.warnings.push("the review of {id} failed: {problem}")
+    :verdict(verdict) => {
+      @retries.forget(number)
+      @enter(if verdict is :reject(reason) { :rejected(id, reason) } else { :accepted(id) })
+    }
+    :no_verdict(problem) => {
+      plan = match @retries.note_failure(number, now) {
+        some(pause) => "trying again in {pause}"
+        none => "leaving it for the next run"
+      }
+
+      @batch.warnings.push("the review of {id} failed: {problem}; {plan}")
+    }
   }
 }
 
@@ -126,5 +144,5 @@ pub fn Desk.take_batch(edit self) -> Batch { replace(edit @batch, Batch {}) }
 
 // Returns true if nothing more can happen in this run.
 pub fn Desk.is_finished(self) -> Bool {
-  @has_input_ended and @in_review.is_empty() and @to_review.is_empty()
+  @has_input_ended and @in_review.is_empty() and @to_review.is_empty() and @next_retry() is none
 }

@@ -15,7 +15,7 @@ fn Desk.reply_to(edit self, line: Str) -> Text {
 
 fn Desk.start_all(edit self) -> List<Number> {
   var started = List<Number>()
-  while @start_review() is some(assignment) { started.push(assignment.number) }
+  while @start_review(Clock.monotonic()) is some(assignment) { started.push(assignment.number) }
   started
 }
 
@@ -26,13 +26,13 @@ test "reviews start oldest first, as reviewers come free" {
     desk_with(2, [restrict("0", "A"), restrict("1", "A"), restrict("2", "B"), restrict("3", "C")])
   desk.end_input()
   expect desk.start_all() == [0, 2]
-  desk.end_review(0, :verdict(:accept))
+  desk.end_review(0, :verdict(:accept), Clock.monotonic())
   expect desk.start_all() == [1]
-  desk.end_review(2, :verdict(:reject("no")))
+  desk.end_review(2, :verdict(:reject("no")), Clock.monotonic())
   expect desk.start_all() == [3]
-  desk.end_review(1, :verdict(:accept))
+  desk.end_review(1, :verdict(:accept), Clock.monotonic())
   expect not desk.is_finished()
-  desk.end_review(3, :verdict(:accept))
+  desk.end_review(3, :verdict(:accept), Clock.monotonic())
   expect desk.is_finished()
 }
 
@@ -61,9 +61,22 @@ test "a filing can be withdrawn until its review starts" {
   expect desk.reply_to(withdrawal("1")) == `{"id":"1","event":"withdrawn"}`
   expect desk.reply_to(withdrawal("1")) == `{"id":"1","event":"duplicate","status":"withdrawn"}`
   expect desk.reply_to(withdrawal("2")).contains("no such filing")
-  desk.end_review(0, :verdict(:accept))
+  desk.end_review(0, :verdict(:accept), Clock.monotonic())
   expect desk.reply_to(withdrawal("0")).contains("too late")
   expect desk.start_all().is_empty()
+}
+
+test "a filing that waits for another try keeps its ground, but not its reviewer" {
+  var desk = desk_with(1, [restrict("0", "A"), restrict("1", "A"), restrict("2", "B")])
+  expect desk.start_all() == [0]
+  desk.end_review(0, :no_verdict("it crashed"), Clock.monotonic())
+  expect desk.take_batch().warnings == ["the review of 0 failed: it crashed; trying again in 1s"]
+  expect desk.start_all() == [2]
+  desk.end_review(2, :verdict(:accept), Clock.monotonic())
+  expect desk.start_all().is_empty()
+
+  _ = desk.reply_to(withdrawal("0"))
+  expect desk.next_retry() is none and desk.start_all() == [1]
 }
 
 test "a damaged line gets one notice, and never a panic" (position: u16, new_byte: u8?) {

@@ -11,6 +11,7 @@ import ./samples { merge, restrict, split }
 shared type Board {
   delays: Map<Text, Duration> = Map(),
   rejects: Set<Text> = Set(),
+  outages: Map<Text, Int> = Map(),  // how many more reviews will end with no verdict
   log: List<Text> = [],
 }
 
@@ -27,6 +28,11 @@ Board is Reviews {
 
   fn end(edit self, id: Str) -> Text {
     @log.push("-{id}")
+    if edit @outages.get(id) is some(left) and left > 0 {
+      left -= 1
+      return "service unavailable"
+    }
+
     if @rejects.has(id) { "reject no road" } else { "accept" }
   }
 }
@@ -185,5 +191,47 @@ test "a missing reviewer is reported before any filing is taken" with scenarios 
     Exec.only_scripts = true
     expect work_on(story())
       == failure(2, "the reviewer can't be run: review: no such file or folder")
+  })
+}
+
+test "a review with no verdict is tried again, and nothing passes it" with scenarios {
+  with_registry(() => {
+    Reviews.outages["1"] = 2
+    expect work_on([restrict("1", "A"), restrict("2", "A")]).exit_code == 0
+    expect Reviews.log == ["+1", "-1", "+1", "-1", "+1", "-1", "+2", "-2"]
+  })
+}
+
+test "once the input has ended, a review that keeps failing is left for the next run"
+    with scenarios {
+  with_registry(() => {
+    Reviews.outages["1"] = 3
+    worked = work_on([restrict("1", "A"), restrict("2", "A")])
+    expect worked.exit_code == 1
+    expect worked.stderr.lines().last_items(3) == [
+      "parcels: the review of 1 failed: it printed neither accept nor reject; leaving it for the next run",
+      "parcels: filings whose review failed: 1",
+      "parcels: filings still parked or held: 1",
+    ]
+    expect events(run_command("pending land").stdout) == ["1 queued", "2 held"]
+    expect events(work_on([]).stdout).last() == "2 accepted"
+  })
+}
+
+test "while the input is open, the worker outlasts an outage" with scenarios {
+  with_registry(() => {
+    Reviews.outages["S"] = 10
+    running = start_command(work_command)
+    running.type_text(as_input([split_a()]))
+    _ = tasks.sleep(1h)
+    expect events(running.stdout()).last() == "S accepted"
+  })
+}
+
+test "a review that runs past --timeout is stopped" with scenarios {
+  with_registry(() => {
+    worked = work_on([split_a()], "--timeout 10s")
+    expect worked.exit_code == 1 and worked.stderr.contains("it timed out")
+    expect Reviews.log == ["+S", "+S", "+S"]
   })
 }

@@ -10,7 +10,7 @@ import ./lines { Number }
 import ./reviewer { Answer, Reviewer }
 
 // How much news can share one write to the disk. Reading pauses while this much is waiting.
-const batch_size = 1024
+const inbox_size = 1024
 
 type News = line(number: Int, bytes: List<u8>) | end_of_input | answer(Number, Answer)
 
@@ -30,7 +30,7 @@ pub fn run(path: Path, outside: Reviewer, max_reviews: Size) -> Desk {
   var clerks_desk = Desk.new(state, max_reviews)
 
   // The outbox has room for every review that may be running, so the clerk never waits for it.
-  with Inbox = Queue<News>.new(batch_size), Outbox = Queue<Assignment>.new(max_reviews) {
+  with Inbox = Queue<News>.new(inbox_size), Outbox = Queue<Assignment>.new(max_reviews) {
     _ = tasks.all(
       () => keep_desk(edit clerks_desk, edit file),
       () => read_input(),
@@ -44,7 +44,10 @@ pub fn run(path: Path, outside: Reviewer, max_reviews: Size) -> Desk {
 fn keep_desk(edit clerks_desk: Desk, edit file: Journal) {
   loop {
     var assignments = List<Assignment>()
-    while clerks_desk.start_review() is some(assignment) { assignments.push(assignment) }
+    while clerks_desk.start_review(Clock.monotonic()) is some(assignment) {
+      assignments.push(assignment)
+    }
+
     commit(edit file, clerks_desk.take_batch())
     for assignment in take assignments {
       if not queue.put(outbox, assignment) { return }
@@ -52,15 +55,23 @@ fn keep_desk(edit clerks_desk: Desk, edit file: Journal) {
 
     if clerks_desk.is_finished() { return queue.close(outbox) }
 
-    :ok(arrived) = queue.pop_many(inbox, batch_size) else return
+    arrived = wait_for_news(clerks_desk.next_retry())
+    if tasks.is_canceled() { return }
     for news in arrived {
       match news {
         :line(number, bytes) => clerks_desk.handle_line(number, bytes)
         :end_of_input => clerks_desk.end_input()
-        :answer(number, answer) => clerks_desk.end_review(number, answer)
+        :answer(number, answer) => clerks_desk.end_review(number, answer, Clock.monotonic())
       }
     }
   }
+}
+
+// Returns no news if the deadline comes first.
+fn wait_for_news(deadline: MonotonicTime?) -> List<News> {
+  patience = deadline.map(time => time - Clock.monotonic()) else forever
+  _ = tasks.limit_waits(patience, () => queue.wait_for_item(inbox))
+  queue.drain(inbox)
 }
 
 fn commit(edit file: Journal, batch: Batch) {
