@@ -1,10 +1,13 @@
 // These tests run the real main on a simulated machine.
 import exec
+import random
 import tasks
 import server/scenarios {
-  CommandResult, becomes_true, check_all_or_nothing, read_file, run_command, start_command,
+  CommandResult, becomes_true, check_all_or_nothing, power_loss, read_file, run_command,
+  start_command, write_file,
 }
 import ./filings { Filing }
+import ./model { Model, Planned }
 import ./samples { merge, restrict, split }
 
 // What the fake reviewer does, and has done, for each filing's id.
@@ -233,5 +236,74 @@ test "a review that runs past --timeout is stopped" with scenarios {
     worked = work_on([split_a()], "--timeout 10s")
     expect worked.exit_code == 1 and worked.stderr.contains("it timed out")
     expect Reviews.log == ["+S", "+S", "+S"]
+  })
+}
+
+fn outcomes(output: Str) -> List<Text> {
+  events(output).filter(event => event.cut(' ').1 is some("accepted" | "rejected" | "returned"))
+}
+
+test "whatever fails, what was reported stands, and each filing ends once" with scenarios {
+  set_time_limit(120s)
+  with_registry(() => {
+    Reviews.rejects.add("M")
+    filed = story() + [restrict("RN", "N")]
+    interrupted = simulate(() => work_on(filed))
+
+    // A notice that was cut off in the middle wasn't reported.
+    reported = interrupted.stdout.cut_last('\n')
+    history = run_command("history land").stdout.lines().map(line => Text(line))
+    if reported.1 is not none {
+      for line in reported.0.lines() { expect line.contains("reviewing") or history.has(line) }
+    }
+
+    expect work_on(filed).exit_code == 0
+    power_loss()
+    ended = outcomes(run_command("history land").stdout)
+    expect ended.count(event => event == "U accepted") == 1
+    expect ended.filter(event => event != "U accepted")
+      == ["R accepted", "S accepted", "M rejected", "RN returned"]
+    expect run_command("map land").stdout == "W  E  B  C\n"
+  })
+}
+
+test "a report survives a power cut that comes right after it" with scenarios {
+  with_registry(() => {
+    running = start_command(work_command)
+    running.type_text(as_input([split_a()]))
+    awaited = each("S queued", "S accepted")
+    expect becomes_true(2m, () => events(running.stdout()).has(awaited))
+    power_loss()
+    expect events(run_command("history land").stdout).last() == awaited
+  })
+}
+
+test "with reviews of any length, the worker ends as one filing at a time would" (seed: u64)
+    with scenarios {
+  set_time_limit(120s)
+  var rng = random.new(seed), serial = Model.new(), expected = List<Text>()
+  planned = model.plan(edit rng, 12)
+  for Planned { filing, is_approved } in planned {
+    id = Text(filing.id())
+    Reviews.delays[id] = 1s * rng.below(5)
+    Reviews.outages[id] = rng.below(3) * rng.below(2)
+    if not is_approved { Reviews.rejects.add(id) }
+    if not serial.allows(filing) {
+      expected.push("{id} returned")
+    } else if is_approved {
+      _ = serial.apply(filing)
+      expected.push("{id} accepted")
+    } else {
+      expected.push("{id} rejected")
+    }
+  }
+
+  jobs = 1 + rng.below(4)
+  with_map(() => {
+    write_file("map", model.map_text)
+    expect run_command("init land map").exit_code == 0
+    worked = work_on(planned.map(each_one => each_one.filing), "--jobs {jobs}")
+    expect worked.exit_code == 0 and outcomes(worked.stdout).sorted() == expected.sorted()
+    expect run_command("map land").stdout.trim() == serial.plots.map(plot => plot.parcel).join("  ")
   })
 }
