@@ -1,0 +1,2 @@
+Farm  Farm  Marsh  Hill
+Farm  Farm  Marsh  Hill
