@@ -3,7 +3,7 @@
 import sorted { SortedSet }
 import ./filings { Filing }
 import ./land { Square }
-import ./lines { Lines, Number }
+import ./lines { Lines, Number, Place }
 import ./registry { Registry }
 
 pub type Docket {
@@ -11,9 +11,14 @@ pub type Docket {
   pub readonly cases: List<Case> = [],  // by their numbers
   numbers: Map<Text, Number> = Map(),   // by their ids
   lines: Lines = Lines.new(),
+  // For each waiting filing, the names that it still waits on. Each is cleared just once, so that a
+  // merger of many parcels isn't examined whole every time that one of them comes free.
+  uncleared: Map<Number, Map<Text, Role>> = Map(),
   // For each name that was proposed and never created, the last filing that tried.
   abandoned: Map<Text, Number> = Map(),
 }
+
+type Role = needed | created
 
 pub data Case { filing: Filing, status: Status }
 
@@ -55,8 +60,15 @@ pub fn Docket.receive(edit self, filing: Filing) -> List<Number> {
   @lines.join(number, filing.names(), filing.creates().filter(name => @is_unheard_of(name)))
   @numbers[filing.id()] = number
   @cases.push(Case { filing, status: :waiting })
+  if @registry.objection(filing) is some(reason) {
+    return @close(number, :returned(Return { reason }))
+  }
 
-  var changed = @advance([number])
+  var roles = Map.of(filing.needs(), name => (name, Role.needed))
+  for name in filing.creates() { roles[name] = :created }
+  @uncleared[number] = roles
+
+  var changed = @advance(filing.names().map(name => (number, name)))
   while @cases[number].status is :waiting and @lines.deadlocked_with(number) is some(early) {
     reason = "it needs a parcel from filing {filing.id()}, which came later and has to wait for it"
     changed += @close(early, :returned(Return { reason }))
@@ -93,9 +105,10 @@ fn Docket.close(edit self, number: Number, outcome: Status) -> List<Number> {
   [number] + @advance(@take_out_of_line(number, outcome))
 }
 
-// Returns the filings that moved to the front of a line.
-fn Docket.take_out_of_line(edit self, number: Number, outcome: Status) -> List<Number> {
+// Returns the places that are now at the front of the lines that it left.
+fn Docket.take_out_of_line(edit self, number: Number, outcome: Status) -> List<Place> {
   @cases[number].status = outcome
+  @uncleared.swap_remove(number)
   for name in @cases[number].filing.creates() {
     if @registry.has_had(name) { @abandoned.swap_remove(name) } else { @abandoned[name] = number }
   }
@@ -103,39 +116,51 @@ fn Docket.take_out_of_line(edit self, number: Number, outcome: Status) -> List<N
   @lines.leave(number)
 }
 
-// Queues or returns each of these filings that no longer has to wait, and then those that a return
-// moves up. Returns the ones whose status changed.
-fn Docket.advance(edit self, moved_up: [Number]) -> List<Number> {
-  var to_examine = SortedSet.of(moved_up), changed = List<Number>()
-  while to_examine.pop_first() is some(number) {
-    if @cases[number].status is not :waiting { continue }
-    if @reason_to_return(number) is some(reason) {
-      for next in @take_out_of_line(number, :returned(reason)) { _ = to_examine.add(next) }
-      changed.push(number)
-    } else if @can_be_reviewed(number) {
-      @cases[number].status = :queued
-      changed.push(number)
+// Examines each of these places, and then those that a return moves up. Returns the filings that
+// were queued or returned.
+fn Docket.advance(edit self, places: [Place]) -> List<Number> {
+  var to_examine = SortedSet.of(places), changed = List<Number>()
+  while to_examine.pop_first() is some((number, name)) {
+    match @examine(number, name) {
+      :keep_waiting => continue
+      :queue => {
+        @cases[number].status = :queued
+        @uncleared.swap_remove(number)
+      }
+      :send_back(why) => for next in @take_out_of_line(number, :returned(why)) {
+        _ = to_examine.add(next)
+      }
     }
+
+    changed.push(number)
   }
 
   changed
 }
 
-fn Docket.can_be_reviewed(self, number: Number) -> Bool {
-  @lines.has_turn(number) and @cases[number].filing.needs().all(name => @registry.is_current(name))
-}
+type Finding = keep_waiting | queue | send_back(Return)
 
-fn Docket.reason_to_return(self, number: Number) -> Return? {
-  filing = @cases[number].filing
-  if @registry.objection(filing) is some(reason) { return Return { reason } }
-  for name in filing.needs() {
-    // Until it leads the line, a filing ahead of it may still create the parcel.
-    if @abandoned.get(name) is some(creator) and @lines.front(name) == number {
-      return @never_created(name, creator)
-    }
+// Once a filing leads a name's line, nothing else can change that parcel, so the name is cleared or
+// the filing is returned. The exception is a parcel that nobody has proposed yet.
+fn Docket.examine(edit self, number: Number, name: Str) -> Finding {
+  edit roles = @uncleared.get(number) else return :keep_waiting
+  role = roles.get(name) else return :keep_waiting
+  if @lines.front(name) != number { return :keep_waiting }
+
+  if role is :needed and not @registry.has_had(name) {
+    creator = @abandoned.get(name) else return :keep_waiting
+    return :send_back(@never_created(name, creator))
   }
 
-  none
+  roles.swap_remove(name)
+  is_usable = match role {
+    :needed => @registry.is_current(name)
+    :created => not @registry.has_had(name)
+  }
+
+  if is_usable and not roles.is_empty() { return :keep_waiting }
+  reason = @registry.objection(@cases[number].filing) else return :queue
+  :send_back(Return { reason })
 }
 
 fn Docket.never_created(self, name: Str, creator: Number) -> Return {

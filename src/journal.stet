@@ -30,8 +30,8 @@ pub type Journal { file: io.Appender }
 pub fn Entry.apply_to(self, edit state: Docket) -> List<Number>? {
   match self {
     :received(filing) => if state.find(filing.id()) is none { state.receive(filing) } else { none }
-    :accepted(id) => state.decide(try find_queued(state, id), :accept)
-    :rejected(id, reason) => state.decide(try find_queued(state, id), :reject(reason))
+    :accepted(id) => decide(edit state, id, :accept)
+    :rejected(id, reason) => decide(edit state, id, :reject(reason))
     :withdrawn(id) => {
       number = try state.find(id)
       if state.cases[number].status.is_open() { state.withdraw(number) } else { none }
@@ -39,9 +39,12 @@ pub fn Entry.apply_to(self, edit state: Docket) -> List<Number>? {
   }
 }
 
-fn find_queued(state: Docket, id: Str) -> Number? {
+fn decide(edit state: Docket, id: Str, verdict: docket.Verdict) -> List<Number>? {
   number = try state.find(id)
-  if state.cases[number].status is :queued { number } else { none }
+  if state.cases[number].status is not :queued { return none }
+
+  // allow(slow-guard): it looks once at each name in the filing, and is what enforces the order.
+  state.decide(number, verdict)
 }
 
 pub fn create(path: Path, map: Str) {

@@ -8,6 +8,9 @@ import sorted { SortedMap }
 // Filings are numbered in the order that they were received.
 pub type Number = Size
 
+// A filing in one name's line.
+pub type Place = (Number, Text)
+
 pub type Lines {
   // The names of each filing that's in line.
   names: Map<Number, List<Text>> = Map(),
@@ -31,8 +34,8 @@ pub fn Lines.join(edit self, number: Number, names: [Text], founded: [Text]) {
   @names[number] = names
 }
 
-// Returns the filings that are now at the front of the lines that it left.
-pub fn Lines.leave(edit self, number: Number) -> List<Number> {
+// Returns the places that are now at the front of the lines that it left.
+pub fn Lines.leave(edit self, number: Number) -> List<Place> {
   names = @names.swap_remove(number) else panic("a filing leaves only once")
   for name in names {
     if @founders.get(name) == number { @founders.swap_remove(name) }
@@ -41,7 +44,7 @@ pub fn Lines.leave(edit self, number: Number) -> List<Number> {
     if line.is_empty() { @members.swap_remove(name) }
   }
 
-  names.filter_map(name => @front(name))
+  names.filter_map(name => @front(name).map(next => (next, name)))
 }
 
 pub fn Lines.has_founder(self, name: Str) -> Bool { @founders.has(name) }
