@@ -71,6 +71,15 @@ pub fn Lines.just_ahead(self, number: Number) -> List<Number> {
   ahead.keys().sorted()
 }
 
+fn Lines.just_behind(self, number: Number) -> List<Number> {
+  @names[number].filter_map(name => {
+    founder = @founders.get(name)
+    line = @members[name].iter()
+    later = if founder == number { line } else { line.greater_than(number) }
+    later.first_where(entry => founder != entry.key)?.key
+  })
+}
+
 // Returns a filing that's behind this founder in one line, while the founder waits for it through
 // others. Neither could ever have its turn. Only a founder passes anyone, so there's no other way
 // for filings to wait in a circle.
@@ -84,16 +93,16 @@ pub fn Lines.deadlocked_with(self, founder: Number) -> Number? {
     }
   }
 
-  if passed.is_empty() { return none }
-
-  var reached = Set.of([founder]), visited = 0
-  while visited < reached.size {
-    for number in @just_ahead(reached.key_at(visited)) {
+  // It searches from both ends, so that a long backlog on just one side costs nothing.
+  var ahead = Set.of([founder]), behind = copy passed, step = 0
+  while step < ahead.size and (step < behind.size or behind.has(founder)) {
+    for number in @just_ahead(ahead.key_at(step)) {
       if passed.has(number) { return number }
-      reached.add(number)
+      ahead.add(number)
     }
 
-    visited += 1
+    if step < behind.size { behind.extend(@just_behind(behind.key_at(step))) }
+    step += 1
   }
 
   none
