@@ -26,6 +26,7 @@ pub type Desk {
   pub readonly refused_lines: Int = 0,
   batch: Batch = Batch {},
 }
+  claim @in_review.size <= @max_reviews
 
 // The entries have to be saved before the output is printed.
 pub data Batch { entries: List<Entry> = [], output: Text = "", warnings: List<Text> = [] }

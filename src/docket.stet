@@ -55,6 +55,7 @@ pub fn Docket.wait_of(self, number: Number) -> Wait {
 // Returns the new filing's number, and then those of any others whose status it changed.
 pub fn Docket.receive(edit self, filing: Filing) -> List<Number> {
   require @find(filing.id()) is none
+  claim identical(@registry, old @registry)
 
   number = @cases.size
   @lines.join(number, filing.names(), filing.creates().filter(name => @is_unheard_of(name)))
@@ -80,6 +81,7 @@ pub fn Docket.receive(edit self, filing: Filing) -> List<Number> {
 // Returns this filing's number, and then those of the others whose status changed as a result.
 pub fn Docket.decide(edit self, number: Number, verdict: Verdict) -> List<Number> {
   require @cases[number].status is :queued and @lines.has_turn(number)
+  claim verdict is :accept or identical(@registry, old @registry)
 
   match verdict {
     :accept => {
@@ -93,6 +95,7 @@ pub fn Docket.decide(edit self, number: Number, verdict: Verdict) -> List<Number
 // Returns the same as `decide`.
 pub fn Docket.withdraw(edit self, number: Number) -> List<Number> {
   require @cases[number].status.is_open()
+  claim identical(@registry, old @registry)
 
   @close(number, :withdrawn)
 }

@@ -75,6 +75,9 @@ pub fn open(path: Path) -> (Journal, Docket) {
 
 // Once this returns, the entries survive a power cut. Until then, all or none of them do.
 pub fn Journal.record(edit self, entries: List<Entry>) {
+  claim if succeeds and not entries.is_empty() { io.Appender.sync returned _ }
+  claim before io.Appender.sync(_) { io.Appender.add returned _ }
+
   if entries.is_empty() { return }
   @file.add(seal(json.encode(entries)))
   @file.sync()

@@ -19,14 +19,36 @@ pub type Lines {
   // came before it can only be waiting for the parcel to exist.
   founders: Map<Text, Number> = Map(),
 }
+  claim every _, line in @members { line.is_valid() }
+  claim every number: Number, name: Text {
+    names_it(@names, number, name) == stands_in(@members, number, name)
+  }
+
+spec fn names_it(names: Map<Number, List<Text>>, number: Number, name: Text) -> Bool {
+  names.has(number) and names[number].has(name)
+}
+
+spec fn stands_in(members: Map<Text, SortedMap<Number, ()>>, number: Number, name: Text) -> Bool {
+  members.has(name) and members[name].has(number)
+}
 
 pub fn Lines.new() -> Lines { Lines {} }
 
 // `founded` are those of the names that no filing has proposed before.
 pub fn Lines.join(edit self, number: Number, names: [Text], founded: [Text]) {
   require not @names.has(number)
+  claim @names.get(number) == names
+  claim every other: Number {
+    other == number or @names.get(other) == (old @names).get(other)
+  }
 
-  for name in names {
+  for at, name in names {
+    invariant every _, line in @members { line.is_valid() }
+    invariant every other: Number, line: Text {
+      stands_in(@members, other, line)
+        == (stands_in(old @members, other, line) or (other == number and names[..at].has(line)))
+    }
+
     _ = @members.get_or_insert(name, SortedMap.new()).put(number, ())
   }
 
@@ -36,8 +58,20 @@ pub fn Lines.join(edit self, number: Number, names: [Text], founded: [Text]) {
 
 // Returns the places that are now at the front of the lines that it left.
 pub fn Lines.leave(edit self, number: Number) -> List<Place> {
+  claim not @names.has(number)
+  claim every other: Number {
+    other == number or @names.get(other) == (old @names).get(other)
+  }
+
   names = @names.swap_remove(number) else panic("a filing leaves only once")
-  for name in names {
+  for at, name in names {
+    invariant every _, line in @members { line.is_valid() }
+    invariant every other: Number, line: Text {
+      stands_in(@members, other, line)
+        == (stands_in(old @members, other, line)
+          and not (other == number and names[..at].has(line)))
+    }
+
     if @founders.get(name) == number { @founders.swap_remove(name) }
     edit line = @members.get(name) else continue  // A defective filing may repeat a name.
     _ = line.remove(number)
@@ -54,6 +88,21 @@ pub fn Lines.front(self, name: Str) -> Number? {
 }
 
 pub fn Lines.has_turn(self, number: Number) -> Bool {
+  // Nobody passes an earlier filing that has a name in common, except as that name's founder.
+  claim if result {
+    every earlier: Number, name: Text {
+      if earlier < number and names_it(@names, earlier, name) and names_it(@names, number, name) {
+        @founders.get(name) == number
+      }
+    }
+  }
+
+  // Nobody waits unless it has a name in common with an earlier filing, or another one founded it.
+  claim result or any name in @names[number] {
+    (@founders.get(name) is some(founder) and founder != number)
+      or any earlier, theirs in @names { earlier < number and theirs.has(name) }
+  }
+
   @names[number].all(name => @front(name) == number)
 }
 

@@ -12,6 +12,19 @@ pub type Registry {
   origins: Map<Text, Link> = Map(),
   pub readonly retired: Map<Text, Link> = Map(),
 }
+  // The state's squares never change, and a restriction never leaves a square.
+  claim every method {
+    every square: Square { @land.owners.has(square) == (old @land.owners).has(square) }
+  }
+  claim every method {
+    every square: Square, number: Size {
+      if covers(old @restricted, number, square) { covers(@restricted, number, square) }
+    }
+  }
+
+spec fn covers(restricted: Map<Square, List<Size>>, number: Size, square: Square) -> Bool {
+  restricted.has(square) and restricted[square].has(number)
+}
 
 // A step in a parcel's ancestry: a split or a merger, and the parcels on its other side.
 pub data Link { filing: Text, parcels: List<Text> }
@@ -61,6 +74,22 @@ pub fn describe_retirement(name: Str, link: Link) -> Text {
 
 // The filing's parcels have to be current, and there must be no objection to it.
 pub fn Registry.apply(edit self, filing: Filing) {
+  // A restriction covers all of its parcel's squares, and no others. No other filing changes which
+  // squares are restricted, or how.
+  claim every square: Square, number: Size {
+    covers(@restricted, number, square)
+      == (covers(old @restricted, number, square)
+        or (filing is :restrict(added)
+          and number == old @restrictions.size
+          and @land.owners.get(square) == added.parcel))
+  }
+
+  claim if filing is :restrict(added) {
+    @restrictions == old @restrictions + [added] and identical(@land, old @land)
+  } else {
+    @restrictions == old @restrictions
+  }
+
   match filing {
     :split(split) => {
       @land.split(split.parcel, split.into) catch _ { panic("a misfit is an objection") }
@@ -70,7 +99,10 @@ pub fn Registry.apply(edit self, filing: Filing) {
       @land.merge(filing.needs(), merger.into)
       @record_ancestry(filing)
     }
-    :restrict(restriction) => @restrict(restriction)
+    :restrict(restriction) => {
+      cover(edit @restricted, @restrictions.size, @land.parcels[restriction.parcel])
+      @restrictions.push(restriction)
+    }
   }
 }
 
@@ -85,11 +117,20 @@ fn Registry.record_ancestry(edit self, filing: Filing) {
   }
 }
 
-fn Registry.restrict(edit self, restriction: Restriction) {
-  number = @restrictions.size
-  @restrictions.push(restriction)
-  for square in @land.parcels[restriction.parcel] {
-    @restricted.get_or_insert(square, []).push(number)
+fn cover(edit restricted: Map<Square, List<Size>>, number: Size, ground: Set<Square>) {
+  claim every square: Square, other: Size {
+    covers(restricted, other, square)
+      == (covers(old restricted, other, square) or (other == number and ground.has(square)))
+  }
+
+  for square in ground {
+    invariant every done: Square, other: Size {
+      covers(restricted, other, done)
+        == (covers(old restricted, other, done)
+          or (other == number and ground.has(done) and not _rest.has(done)))
+    }
+
+    restricted.get_or_insert(square, []).push(number)
   }
 }
 

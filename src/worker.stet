@@ -75,6 +75,8 @@ fn wait_for_news(deadline: MonotonicTime?) -> List<News> {
 }
 
 fn commit(edit file: Journal, batch: Batch) {
+  claim before io.write_stdout(_) { Journal.record(entries: batch.entries) returned _ }
+
   file.record(batch.entries)
   if not batch.output.is_empty() { io.write_stdout(batch.output) }
   for warning in batch.warnings { Log.line("parcels: {system.unquoted_line(warning)}") }
