@@ -92,6 +92,7 @@ pub fn Registry.apply(edit self, filing: Filing) {
 
   match filing {
     :split(split) => {
+      // allow(slow-guard): it looks once at each piece's name.
       @land.split(split.parcel, split.into) catch _ { panic("a misfit is an objection") }
       @record_ancestry(filing)
     }

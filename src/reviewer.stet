@@ -26,8 +26,9 @@ pub fn Reviewer.check(self) {
 pub fn Reviewer.ask(self, brief: Brief) -> Answer {
   options = exec.Start {
     error: :inherit,
-    // A review that's stopped takes whatever it started with it.
-    group: :tree(0s),
+    // A review that's stopped takes whatever it started with it. One that finishes may leave a
+    // helper running, such as a shared connection.
+    group: :tree_until_exit,
     input_permit: exec.any_input(),
   }
 

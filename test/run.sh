@@ -53,3 +53,11 @@ expect_same "$("$PROGRAM" pending county)" '{"id":"M","event":"queued"}'
 "$PROGRAM" work county --reviewer "$demo/reviewer.sh" < merger > out
 grep -qF '"id":"M","event":"duplicate"' out
 expect_same "$("$PROGRAM" history county | grep -c '"id":"M","event":"accepted"')" 1
+
+# A verdict counts even if the reviewer leaves a helper running.
+printf '#!/bin/sh\nsleep 1 > /dev/null 2>&1 &\necho accept\n' > with_helper
+chmod +x with_helper
+echo '{"id":"H","type":"restrict","parcel":"West","restriction":"no signs"}' |
+  "$PROGRAM" work county --reviewer ./with_helper > out
+grep -qF '"id":"H","event":"accepted"' out
+sleep 1
