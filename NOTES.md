@@ -28,3 +28,27 @@
 6. When a split or a merger falls through, every filing that depended on it is returned, with the
    reason.
 7. Whatever the worker has reported about a filing survives a crash or a power cut.
+
+## Other rules
+
+- A parcel name is one word, compared exactly, and is never used for a second parcel. A filing that
+  proposes the same name as an earlier open one is held, and is returned if that one is accepted.
+- A split needs two or more pieces that divide its parcel exactly, and a merger two or more different
+  parcels. Otherwise it's returned without a review.
+- A filing that names a parcel whose split or merger has already fallen through is returned, not
+  parked, unless another filing to create it was received in between.
+- If a parked filing and the later one that creates its parcel would wait for each other, the parked
+  one is returned.
+- A line that isn't a well-formed filing, or has an unknown field, is refused and isn't recorded. Its
+  id stays free, and filings that depend on it stay parked.
+- An id is used once, so a corrected filing needs a new one. Withdrawing is refused during a review
+  and after an outcome.
+- When reviewers are scarce, the oldest queued filing goes first.
+- A review with no verdict is tried again after 1 s, and the pause doubles up to a minute. Meanwhile
+  the filing keeps its ground and frees its reviewer. Once the input has ended, one that has failed
+  three times is left for the next run.
+- Filings that are still parked or held when the input ends wait for the next run, and don't change
+  the exit code.
+- `--jobs` is at most 1,000, and a registry has one worker at a time.
+- An incomplete or garbled end of the registry's file is taken for a write that a crash cut short. The
+  worker drops it, and says so. Damage anywhere else stops every command, and the file is left alone.
