@@ -29,7 +29,7 @@ pub fn Filing.id(self) -> Str {
 pub fn Filing.needs(self) -> List<Text> {
   match self {
     :split(split) => [split.parcel]
-    :merge(merger) => merger.parcels.map(name => Text(name))
+    :merge(merger) => merger.parcels
     :restrict(restriction) => [restriction.parcel]
   }
 }

@@ -90,6 +90,16 @@ pub fn Registry.apply(edit self, filing: Filing) {
     @restrictions == old @restrictions
   }
 
+  // A square changes hands only as the filing says.
+  claim every square, before in old @land.owners {
+    now = @land.owners[square]
+    match filing {
+      :split(split) if before == split.parcel => split.into.has(now) and split.into[now].has(square)
+      :merge(merger) if merger.parcels.any(parent => parent == before) => now == merger.into
+      else => now == before
+    }
+  }
+
   match filing {
     :split(split) => {
       // allow(slow-guard): it looks once at each piece's name.

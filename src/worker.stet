@@ -25,6 +25,8 @@ fn outbox(take request: queue.Request<Assignment>) -> queue.Response<Assignment>
 
 // Returns the desk once the input has ended, and every filing has gone as far as it can.
 pub fn run(path: Path, outside: Reviewer, max_reviews: Size) -> Desk {
+  claim never uses Stdout except [commit]
+
   outside.check()
   var (file, state) = journal.open(path)
   var clerks_desk = Desk.new(state, max_reviews)
