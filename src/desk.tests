@@ -1,5 +1,5 @@
 import ./grid
-import ./samples { restrict }
+import ./samples { merge, restrict }
 
 fn desk_with(max_reviews: Size, received: [Filing]) -> Desk {
   var desk = Desk.new(Docket.new(grid.parse("A B C")), max_reviews)
@@ -34,6 +34,20 @@ test "reviews start oldest first, as reviewers come free" {
   expect not desk.is_finished()
   desk.end_review(3, :verdict(:accept), Clock.monotonic())
   expect desk.is_finished()
+}
+
+test "a merger's reviewer is shown all of its parcels, as the earlier filings left them" {
+  var desk = desk_with(2, [restrict("RA", "A"), restrict("RC", "C"), merge("M", "B C A", "N")])
+  for number in desk.start_all() {
+    desk.end_review(number, :verdict(:accept), Clock.monotonic())
+  }
+
+  assignment = desk.start_review(Clock.monotonic()) else panic("the merger has its turn")
+  expect assignment.brief.filing == merge("M", "B C A", "N")
+  shown = assignment.brief.parcels
+  expect shown.map(parcel => parcel.name) == ["B", "C", "A"]
+  expect shown.map(parcel => parcel.squares) == [[(1, 0)], [(2, 0)], [(0, 0)]]
+  expect shown.map(parcel => parcel.restrictions.map(found => found.filing)) == [[], ["RC"], ["RA"]]
 }
 
 test "a filing that's sent again changes nothing, and its id can't be reused" {

@@ -16,15 +16,17 @@ shared type Board {
   rejects: Set<Text> = Set(),
   outages: Map<Text, Int> = Map(),  // how many more reviews will end with no verdict
   log: List<Text> = [],
+  briefs: Map<Text, Text> = Map(),  // what its last review was given to read
 }
 
 port Reviews {
-  begin(id: Str) -> Duration
+  begin(id: Str, brief: Str) -> Duration
   end(id: Str) -> Text
 }
 
 Board is Reviews {
-  fn begin(edit self, id: Str) -> Duration {
+  fn begin(edit self, id: Str, brief: Str) -> Duration {
+    @briefs[id] = brief
     @log.push("+{id}")
     @delays.get(id) else 1m
   }
@@ -43,8 +45,9 @@ Board is Reviews {
 with Reviews = Board {}
 
 fn fake_reviewer() -> u8 {
-  brief = json.decode<reviewer.Brief>(io.read_stdin() catch _ { return 1 }) catch _ { return 1 }
-  if tasks.sleep(Reviews.begin(brief.filing.id())) is not :woke { return 1 }
+  input = io.read_stdin() catch _ { return 1 }
+  brief = json.decode<reviewer.Brief>(input) catch _ { return 1 }
+  if tasks.sleep(Reviews.begin(brief.filing.id(), input.utf8_lossy())) is not :woke { return 1 }
   Console.print(Reviews.end(brief.filing.id()))
   0
 }
@@ -130,6 +133,17 @@ test "unrelated filings are reviewed together, and the rest in order" with scena
       == failure(1, "parcel A no longer exists: filing S replaced it with W, E")
     expect run_command("history land").stdout.lines()
       == worked.stdout.lines().filter(line => not line.contains("reviewing"))
+  })
+}
+
+test "a merger's reviewer reads the restrictions of every parcel in it" with scenarios {
+  with_registry(() => {
+    expect work_on([restrict("R", "A"), split_a(), merge("M", "B E", "N")]).exit_code == 0
+    expect Reviews.briefs["M"].trim()
+      == `{"filing":{"type":"merge","id":"M","parcels":["B","E"],"into":"N"},"parcels":[`
+        + `{"name":"B","squares":[[2,0]],"restrictions":[]},`
+        + `{"name":"E","from":{"filing":"S","parcels":["A"]},"squares":[[1,0]],`
+        + `"restrictions":[{"filing":"R","restriction":"terms of R"}]}]}`
   })
 }
 
