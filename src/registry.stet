@@ -12,6 +12,11 @@ pub type Registry {
   origins: Map<Text, Link> = Map(),
   pub readonly retired: Map<Text, Link> = Map(),
 }
+  // A square lists only recorded restrictions, and none twice.
+  claim every square: Square, number: Size {
+    if covers(@restricted, number, square) { number < @restrictions.size }
+  }
+  claim every _, numbers in @restricted { is_rising(numbers) }
   // The state's squares never change, and a restriction never leaves a square.
   claim every method {
     every square: Square { @land.owners.has(square) == (old @land.owners).has(square) }
@@ -24,6 +29,12 @@ pub type Registry {
 
 spec fn covers(restricted: Map<Square, List<Size>>, number: Size, square: Square) -> Bool {
   restricted.has(square) and restricted[square].has(number)
+}
+
+spec fn is_rising(numbers: [Size]) -> Bool {
+  every j in 0..numbers.size {
+    every i in 0..j { numbers[i] < numbers[j] }
+  }
 }
 
 // A step in a parcel's ancestry: a split or a merger, and the parcels on its other side.
@@ -129,12 +140,19 @@ fn Registry.record_ancestry(edit self, filing: Filing) {
 }
 
 fn cover(edit restricted: Map<Square, List<Size>>, number: Size, ground: Set<Square>) {
+  proved require every square: Square, other: Size {
+    if covers(restricted, other, square) { other < number }
+  }
+
+  proved require every _, numbers in restricted { is_rising(numbers) }
+  claim every _, numbers in restricted { is_rising(numbers) }
   claim every square: Square, other: Size {
     covers(restricted, other, square)
       == (covers(old restricted, other, square) or (other == number and ground.has(square)))
   }
 
   for square in ground {
+    invariant every _, numbers in restricted { is_rising(numbers) }
     invariant every done: Square, other: Size {
       covers(restricted, other, done)
         == (covers(old restricted, other, done)
@@ -145,23 +163,115 @@ fn cover(edit restricted: Map<Square, List<Size>>, number: Size, ground: Set<Squ
   }
 }
 
+// The parcel has exactly its squares. Each restriction that's on any of them is listed once, oldest
+// first, for exactly the squares that it's on, and no other is listed.
+pub spec fn Registry.is_shown_by(self, parcel: Parcel) -> Bool {
+  opaque
+  (every square: Square {
+    parcel.squares.has(square) == (@land.owners.get(square) == parcel.name)
+  }) and any numbers: List<Size> { @lists_restrictions(parcel, numbers) }
+}
+
+// `numbers` says which of the recorded restrictions each of the parcel's stands for.
+spec fn Registry.lists_restrictions(self, parcel: Parcel, numbers: [Size]) -> Bool {
+  numbers.size == parcel.restrictions.size
+    and is_rising(numbers)
+    and (every number: Size {
+      numbers.has(number) == any square in parcel.squares { covers(@restricted, number, square) }
+    })
+    and every at, number in numbers { @lists_restriction(parcel, parcel.restrictions[at], number) }
+}
+
+spec fn Registry.lists_restriction(
+  self,
+  parcel: Parcel,
+  listed: Encumbrance,
+  number: Size,
+) -> Bool {
+  number < @restrictions.size
+    and listed.filing == @restrictions[number].id
+    and listed.restriction == @restrictions[number].restriction
+    and every square: Square {
+      (listed.only_on else parcel.squares).has(square)
+        == (parcel.squares.has(square) and covers(@restricted, number, square))
+    }
+}
+
 // Describes a current parcel. Its squares are listed row by row, and its restrictions in the order
 // that they took effect.
 pub fn Registry.parcel(self, name: Str) -> Parcel {
   require @is_current(name)
+  claim result.name == name and @is_shown_by(result)
 
   squares = @land.parcels[name].keys().sorted_by(((column, row)) => (row, column))
-  var covered = Map<Size, List<Square>>()
-  for square in squares {
-    numbers = @restricted.get(square) else continue
-    for number in numbers { covered.get_or_insert(number, []).push(square) }
-  }
-
-  restrictions = covered.keys().sorted().map(number => Encumbrance {
+  covered = group_by_restriction(@restricted, squares)
+  numbers = covered.keys().sorted()
+  restrictions = numbers.map(number => Encumbrance {
     filing: @restrictions[number].id,
     restriction: @restrictions[number].restriction,
     only_on: if covered[number].size < squares.size { covered[number] } else { none },
   })
 
-  Parcel { name, from: @origins.get(name), squares, restrictions }
+  parcel = Parcel { name, from: @origins.get(name), squares, restrictions }
+  prove every square: Square {
+    parcel.squares.has(square) == (@land.owners.get(square) == name)
+  }
+
+  prove is_rising(numbers)
+  prove every number: Size { numbers.has(number) == covered.has(number) }
+  prove every at, number in numbers { @lists_restriction(parcel, parcel.restrictions[at], number) }
+  prove @lists_restrictions(parcel, numbers)
+  parcel
+}
+
+// Returns the squares that each restriction is on, out of these.
+fn group_by_restriction(
+  restricted: Map<Square, List<Size>>,
+  squares: [Square],
+) -> Map<Size, List<Square>> {
+  proved require every _, numbers in restricted { is_rising(numbers) }
+  claim every number: Size {
+    result.has(number) == any square in squares { covers(restricted, number, square) }
+  }
+
+  claim every number, ground in result {
+    ground == squares.filter(square => covers(restricted, number, square))
+  }
+
+  var covered = Map<Size, List<Square>>()
+  for at, square in squares {
+    invariant every _, ground in covered { not ground.is_empty() }
+    invariant every number: Size {
+      (covered.get(number) else [])
+        == squares[..at].filter(done => covers(restricted, number, done))
+    }
+
+    numbers = restricted.get(square) else continue
+    add_to_groups(edit covered, numbers, square)
+  }
+
+  covered
+}
+
+fn add_to_groups(edit covered: Map<Size, List<Square>>, numbers: [Size], square: Square) {
+  proved require is_rising(numbers)
+  claim every number: Size {
+    if numbers.has(number) {
+      covered.has(number) and covered[number] == ((old covered).get(number) else []) + [square]
+    } else {
+      covered.get(number) == (old covered).get(number)
+    }
+  }
+
+  for at, number in numbers {
+    invariant every other: Size {
+      if numbers[..at].has(other) {
+        covered.has(other) and covered[other] == ((old covered).get(other) else []) + [square]
+      } else {
+        covered.get(other) == (old covered).get(other)
+      }
+    }
+
+    covered.get_or_insert(number, []).push(square)
+  }
 }
