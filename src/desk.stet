@@ -33,6 +33,18 @@ pub data Batch { entries: List<Entry> = [], output: Text = "", warnings: List<Te
 
 pub data Assignment { number: Number, brief: Brief }
 
+// The reviewer gets this very filing, all of the parcels that it's on and no others, each as the
+// registry has it.
+spec fn is_briefed(state: Docket, assignment: Assignment) -> Bool {
+  Brief { filing, parcels } = assignment.brief
+  state.cases.get(assignment.number) is some(case)
+    and identical(filing, case.filing)
+    and (every name: Text {
+      filing.is_on(name) == any parcel in parcels { parcel.name == name }
+    })
+    and every parcel in parcels { state.registry.is_shown_by(parcel) }
+}
+
 // Reviews that an earlier run didn't finish are started again.
 pub fn Desk.new(take state: Docket, max_reviews: Size) -> Desk {
   var to_review = SortedSet<Number>.new()
@@ -110,6 +122,8 @@ pub fn Desk.next_retry(self) -> MonotonicTime? { @retries.next_time() }
 
 // Returns the oldest queued filing, if a reviewer is free.
 pub fn Desk.start_review(edit self, now: MonotonicTime) -> Assignment? {
+  claim if result is some(assignment) { is_briefed(@state, assignment) }
+
   while @retries.pop_due(now) is some(due) { _ = @to_review.add(due) }
   if @in_review.size >= @max_reviews { return none }
   number = try @to_review.pop_first()

@@ -25,8 +25,32 @@ pub fn Filing.id(self) -> Str {
   }
 }
 
+// The filing splits, merges or restricts this parcel.
+pub spec fn Filing.is_on(self, name: Text) -> Bool {
+  opaque
+  match self {
+    :split(split) => split.parcel == name
+    :merge(merger) => any parcel in merger.parcels { parcel == name }
+    :restrict(restriction) => restriction.parcel == name
+  }
+}
+
+// The filing would create a parcel with this name.
+pub spec fn Filing.proposes(self, name: Text) -> Bool {
+  opaque
+  match self {
+    :split(split) => split.into.has(name)
+    :merge(merger) => merger.into == name
+    :restrict(_) => false
+  }
+}
+
+pub spec fn Filing.mentions(self, name: Text) -> Bool { @is_on(name) or @proposes(name) }
+
 // Returns the parcels that have to exist for the filing to take effect.
 pub fn Filing.needs(self) -> List<Text> {
+  claim every name: Text { result.has(name) == @is_on(name) }
+
   match self {
     :split(split) => [split.parcel]
     :merge(merger) => merger.parcels
@@ -35,6 +59,8 @@ pub fn Filing.needs(self) -> List<Text> {
 }
 
 pub fn Filing.creates(self) -> List<Text> {
+  claim every name: Text { result.has(name) == @proposes(name) }
+
   match self {
     :split(split) => split.into.keys()
     :merge(merger) => [merger.into]
@@ -42,7 +68,11 @@ pub fn Filing.creates(self) -> List<Text> {
   }
 }
 
-pub fn Filing.names(self) -> List<Text> { @needs() + @creates() }
+pub fn Filing.names(self) -> List<Text> {
+  claim every name: Text { result.has(name) == @mentions(name) }
+
+  @needs() + @creates()
+}
 
 // Returns what's wrong with a filing that couldn't take effect on any map.
 pub fn Filing.defect(self) -> Text? {
