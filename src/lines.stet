@@ -23,6 +23,7 @@ pub type Lines {
   claim every number: Number, name: Text {
     names_it(@names, number, name) == stands_in(@members, number, name)
   }
+  claim every name, founder in @founders { names_it(@names, founder, name) }
 
 spec fn names_it(names: Map<Number, List<Text>>, number: Number, name: Text) -> Bool {
   names.has(number) and names[number].has(name)
@@ -32,11 +33,36 @@ spec fn stands_in(members: Map<Text, SortedMap<Number, ()>>, number: Number, nam
   members.has(name) and members[name].has(number)
 }
 
-pub fn Lines.new() -> Lines { Lines {} }
+pub spec fn Lines.holds(self, number: Number, name: Text) -> Bool { names_it(@names, number, name) }
+
+pub spec fn Lines.founder(self, name: Text) -> Number? { @founders.get(name) }
+
+// A line is led by its founder if it has one, and otherwise by its earliest filing.
+pub spec fn Lines.leads(self, number: Number, name: Text) -> Bool {
+  if @founder(name) is some(founder) { return founder == number }
+  @holds(number, name) and every other: Number {
+    if @holds(other, name) { number <= other }
+  }
+}
+
+pub spec fn Lines.passes(self, founder: Number, other: Number) -> Bool {
+  other != founder and any name: Text { @founder(name) == founder and @holds(other, name) }
+}
+
+pub fn Lines.new() -> Lines {
+  claim every number: Number, name: Text { not result.holds(number, name) }
+
+  Lines {}
+}
 
 // `founded` are those of the names that no filing has proposed before.
 pub fn Lines.join(edit self, number: Number, names: [Text], founded: [Text]) {
   require not @names.has(number)
+  proved require every name in founded { names.has(name) }
+  claim every name: Text {
+    @founder(name) == if founded.has(name) { number } else { (old self).founder(name) }
+  }
+
   claim @names.get(number) == names
   claim every other: Number {
     other == number or @names.get(other) == (old @names).get(other)
@@ -52,12 +78,29 @@ pub fn Lines.join(edit self, number: Number, names: [Text], founded: [Text]) {
     _ = @members.get_or_insert(name, SortedMap.new()).put(number, ())
   }
 
-  for name in founded { @founders[name] = number }
+  for at, name in founded {
+    invariant every line: Text {
+      @founders.get(line)
+        == if founded[..at].has(line) { number } else { (old @founders).get(line) }
+    }
+
+    @founders[name] = number
+  }
+
   @names[number] = names
 }
 
 // Returns the places that are now at the front of the lines that it left.
 pub fn Lines.leave(edit self, number: Number) -> List<Place> {
+  claim every next: Number, name: Text {
+    result.has((next, name)) == ((old self).holds(number, name) and @leads(next, name))
+  }
+
+  claim every name: Text {
+    @founder(name)
+      == if (old self).founder(name) == number { none } else { (old self).founder(name) }
+  }
+
   claim not @names.has(number)
   claim every other: Number {
     other == number or @names.get(other) == (old @names).get(other)
@@ -72,6 +115,12 @@ pub fn Lines.leave(edit self, number: Number) -> List<Place> {
           and not (other == number and names[..at].has(line)))
     }
 
+    invariant every line: Text {
+      founder = (old @founders).get(line)
+      @founders.get(line)
+        == if founder == number and names[..at].has(line) { none } else { founder }
+    }
+
     if @founders.get(name) == number { @founders.swap_remove(name) }
     edit line = @members.get(name) else continue  // A defective filing may repeat a name.
     _ = line.remove(number)
@@ -84,10 +133,17 @@ pub fn Lines.leave(edit self, number: Number) -> List<Place> {
 pub fn Lines.has_founder(self, name: Str) -> Bool { @founders.has(name) }
 
 pub fn Lines.front(self, name: Str) -> Number? {
+  claim every number: Number { (result == number) == @leads(number, name) }
+  claim if result is none {
+    every number: Number { not @holds(number, name) }
+  }
+
   @founders.get(name) else @members.get(name)?.first()?.key
 }
 
 pub fn Lines.has_turn(self, number: Number) -> Bool {
+  claim result == every name in @names[number] { @leads(number, name) }
+
   // Nobody passes an earlier filing that has a name in common, except as that name's founder.
   claim if result {
     every earlier: Number, name: Text {
@@ -133,10 +189,20 @@ fn Lines.just_behind(self, number: Number) -> List<Number> {
 // others. Neither could ever have its turn. Only a founder passes anyone, so there's no other way
 // for filings to wait in a circle.
 pub fn Lines.deadlocked_with(self, founder: Number) -> Number? {
+  claim if result is some(early) { @passes(founder, early) }
+
   var passed = Set<Number>()
   for name in @names[founder] {
+    invariant every other in passed { @passes(founder, other) }
+
     if @founders.get(name) != founder { continue }
     for entry in @members[name].iter() {
+      invariant every other in passed { @passes(founder, other) }
+      invariant every left in _rest.entries() { @members[name].has(left.key) }
+
+      prove stands_in(@members, entry.key, name)
+      prove @holds(entry.key, name)
+
       // A filing that's in no other line can't be what closes a circle.
       if entry.key != founder and @names[entry.key].size > 1 { passed.add(entry.key) }
     }
