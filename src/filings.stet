@@ -76,6 +76,10 @@ pub fn Filing.names(self) -> List<Text> {
 
 // Returns what's wrong with a filing that couldn't take effect on any map.
 pub fn Filing.defect(self) -> Text? {
+  claim if result is none {
+    every name: Text { not (@is_on(name) and @proposes(name)) }
+  }
+
   if self is :split(split) {
     if split.into.size < 2 { return "a split needs at least two pieces" }
     for name, squares in split.into {
@@ -88,7 +92,13 @@ pub fn Filing.defect(self) -> Text? {
   }
 
   var seen = Set<Text>()
-  for name in @names() {
+  names = @names()
+  for at, name in names {
+    invariant every other: Text { seen.has(other) == names[..at].has(other) }
+    invariant every j in 0..at {
+      every i in 0..j { names[i] != names[j] }
+    }
+
     if not seen.add(name) { return "it names parcel {name} twice" }
   }
 

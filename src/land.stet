@@ -37,6 +37,11 @@ fn gather(edit parcels: Map<Text, Set<Square>>, owners: Map<Square, Text>) {
     lists(parcels, name, square) == (owners.get(square) == name or lists(old parcels, name, square))
   }
 
+  claim every name, _ in old parcels { parcels.has(name) }
+  claim every name, _ in parcels {
+    (old parcels).has(name) or any _, owner in owners { owner == name }
+  }
+
   for square, name in owners {
     invariant every other: Square, owner: Text {
       lists(parcels, owner, other)
@@ -81,6 +86,9 @@ pub fn Land.split(edit self, parent: Str, pieces: Pieces) {
   require @parcels.has(parent)
   require every name, _ in pieces { not @parcels.has(name) }
   claim if fails { identical(self, old self) }
+  claim every name: Text {
+    name == parent or pieces.has(name) or @parcels.has(name) == (old @parcels).has(name)
+  }
 
   // Each of the parent's squares goes to a piece that lists it, and no other square changes hands.
   claim if succeeds {
@@ -109,6 +117,9 @@ fn reassign(edit owners: Map<Square, Text>, plan: Map<Square, Text>) {
 
 pub fn Land.merge(edit self, parents: [Text], name: Str) {
   require not @parcels.has(name)
+  claim every other: Text {
+    other == name or parents.has(other) or @parcels.has(other) == (old @parcels).has(other)
+  }
 
   // The parents' squares go to the new parcel, and no other square changes hands.
   claim every square: Square {
@@ -159,6 +170,10 @@ fn assign_all(edit plan: Map<Square, Text>, squares: Set<Square>, name: Str) {
 fn remove_all(edit parcels: Map<Text, Set<Square>>, names: [Text]) {
   claim every name: Text, square: Square {
     lists(parcels, name, square) == (lists(old parcels, name, square) and not names.has(name))
+  }
+
+  claim every name: Text {
+    parcels.has(name) == ((old parcels).has(name) and not names.has(name))
   }
 
   for name in names { parcels.swap_remove(name) }

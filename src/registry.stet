@@ -57,6 +57,14 @@ pub fn Registry.has_had(self, name: Str) -> Bool { @is_current(name) or @retired
 // Returns the reason that the filing can't take effect, now or after any other filing. A parcel's
 // squares never change, and its name is never used again, so waiting wouldn't help.
 pub fn Registry.objection(self, filing: Filing) -> Text? {
+  // A retired parcel can't be used, and a name can't be given twice.
+  claim if result is none {
+    every name: Text {
+      not (filing.is_on(name) and (@retired.has(name) or filing.proposes(name)))
+        and not (filing.proposes(name) and @has_had(name))
+    }
+  }
+
   if filing.defect() is some(defect) { return defect }
   for name in filing.needs() {
     if @retired.get(name) is some(link) { return describe_retirement(name, link) }
@@ -111,6 +119,17 @@ pub fn Registry.apply(edit self, filing: Filing) {
     }
   }
 
+  // No name is forgotten, and only the filing's own parcels come or go.
+  claim every name: Text {
+    if (old self).has_had(name) { @has_had(name) }
+  }
+
+  claim every name: Text {
+    filing.mentions(name)
+      or (@is_current(name) == (old self).is_current(name)
+        and @has_had(name) == (old self).has_had(name))
+  }
+
   match filing {
     :split(split) => {
       // allow(slow-guard): it looks once at each piece's name.
@@ -129,6 +148,10 @@ pub fn Registry.apply(edit self, filing: Filing) {
 }
 
 fn Registry.record_ancestry(edit self, filing: Filing) {
+  claim every name: Text {
+    @retired.has(name) == ((old @retired).has(name) or filing.is_on(name))
+  }
+
   (parents, children) = (filing.needs(), filing.creates())
   for name in parents {
     @retired[name] = Link { filing: filing.id(), parcels: children }
