@@ -1,6 +1,6 @@
 // Takes each filing from its receipt to its outcome. It uses no ports, so the same calls always
 // leave the same docket.
-part waitlist
+part rules, waitlist, proofs/waitlist
 
 import sorted { SortedSet }
 import ./filings { Filing }
@@ -14,6 +14,7 @@ pub type Docket {
   numbers: Map<Text, Number> = Map(),   // by their ids
   waitlist: Waitlist = Waitlist {},
 }
+  claim @waitlist.is_sound(@cases, @registry)
 
 pub data Case { filing: Filing, status: Status }
 
@@ -36,6 +37,34 @@ pub data Wait { missing: List<Text>, behind: List<Number> }
 
 pub fn Status.is_open(self) -> Bool { self is :waiting | :queued }
 
+spec fn is_open(cases: [Case], number: Number) -> Bool {
+  number < cases.size and cases[number].status is :waiting | :queued
+}
+
+pub spec fn is_queued(cases: [Case], number: Number) -> Bool {
+  number < cases.size and cases[number].status is :queued
+}
+
+spec fn proposes(cases: [Case], number: Number, name: Text) -> Bool {
+  number < cases.size and cases[number].filing.proposes(name)
+}
+
+spec fn is_first_to_propose(cases: [Case], number: Number, name: Text) -> Bool {
+  proposes(cases, number, name) and every other: Number {
+    if proposes(cases, other, name) { number <= other }
+  }
+}
+
+// No filing is lost or altered. Apart from `number`, a status changes only from waiting, and only
+// to queued or returned.
+pub spec fn others_only_move_up(before: [Case], after: [Case], number: Number?) -> Bool {
+  before.size <= after.size and every other in 0..before.size {
+    (was, now) = (before[other].status, after[other].status)
+    identical(after[other].filing, before[other].filing)
+      and (number == other or now == was or (was is :waiting and now is :queued | :returned(_)))
+  }
+}
+
 pub fn Docket.new(owners: Map<Square, Text>) -> Docket { Docket { registry: Registry.new(owners) } }
 
 pub fn Docket.find(self, id: Str) -> Number? { @numbers.get(id) }
@@ -52,6 +81,8 @@ pub fn Docket.receive(edit self, filing: Filing) -> List<Number> {
   require @find(filing.id()) is none
   claim identical(@registry, old @registry)
 
+  claim others_only_move_up(old @cases, @cases, none)
+
   @numbers[filing.id()] = @cases.size
   @waitlist.admit(edit @cases, @registry, filing)
 }
@@ -64,6 +95,10 @@ pub fn Docket.decide(edit self, number: Number, verdict: Verdict) -> List<Number
   match verdict {
     :accept => {
       @registry.apply(@cases[number].filing)
+      prove every other: Number {
+        other == number or @waitlist.tracks(@cases, @registry, other)
+      }
+
       @waitlist.close(edit @cases, @registry, number, :accepted)
     }
     :reject(reason) => @waitlist.close(edit @cases, @registry, number, :rejected(reason))

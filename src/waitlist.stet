@@ -20,25 +20,61 @@ fn Waitlist.admit(
   registry: Registry,
   filing: Filing,
 ) -> List<Number> {
+  proved require @is_sound(cases, registry)
+  claim @is_sound(cases, registry)
+  claim others_only_move_up(old cases, cases, none) and cases.size == old cases.size + 1
+  claim identical(cases[old cases.size].filing, filing)
+  claim cases[old cases.size].status is :waiting | :queued | :returned(_)
+
   number = cases.size
   founded = filing.creates().filter(name => @is_unheard_of(registry, name))
   @lines.join(number, filing.names(), founded)
   cases.push(Case { filing, status: :waiting })
+  prove has_open_cases(@lines, cases)
+  prove knows_proposals(@lines, @abandoned, cases, registry)
+  prove every other: Number, name: Text {
+    if (old self).lines.leads(other, name) and not founded.has(name) { @lines.leads(other, name) }
+  }
+
+  prove every other: Number { other == number or @tracks(cases, registry, other) }
+  spec admitted = cases
   if registry.objection(filing) is some(reason) {
     return @close(edit cases, registry, number, :returned(Return { reason }))
   }
 
-  var roles = Map.of(filing.needs(), name => (name, Role.needed))
-  for name in filing.creates() { roles[name] = :created }
-  @uncleared[number] = roles
-
+  @uncleared[number] = roles_in(filing)
+  prove @tracks(cases, registry, number)
+  prove every other: Number { @tracks(cases, registry, other) }
   var changed = @advance(edit cases, registry, filing.names().map(name => (number, name)))
   while cases[number].status is :waiting and @lines.deadlocked_with(number) is some(early) {
+    invariant @is_sound(cases, registry)
+    invariant others_only_move_up(admitted, cases, none) and cases.size == admitted.size
+
+    prove is_open(cases, early) and cases[early].status is :waiting
     reason = "it needs a parcel from filing {filing.id()}, which came later and has to wait for it"
     changed += @close(edit cases, registry, early, :returned(Return { reason }))
   }
 
   [number] + changed.filter(other => other != number)
+}
+
+fn roles_in(filing: Filing) -> Map<Text, Role> {
+  claim every name: Text { result.has(name) == filing.mentions(name) }
+  claim every name, role in result { (role is :created) == filing.proposes(name) }
+
+  var roles = Map.of(filing.needs(), name => (name, Role.needed))
+  created = filing.creates()
+  for at, name in created {
+    invariant every other: Text {
+      roles.has(other) == (filing.is_on(other) or created[..at].has(other))
+    }
+
+    invariant every other, role in roles { (role is :created) == created[..at].has(other) }
+
+    roles[name] = :created
+  }
+
+  roles
 }
 
 fn Waitlist.is_unheard_of(self, registry: Registry, name: Str) -> Bool {
@@ -52,6 +88,11 @@ fn Waitlist.close(
   number: Number,
   outcome: Status,
 ) -> List<Number> {
+  proved require @is_sound_but_for(cases, registry, number) and not outcome.is_open()
+  claim @is_sound(cases, registry)
+  claim others_only_move_up(old cases, cases, number) and cases.size == old cases.size
+  claim cases[number].status == outcome
+
   places = @take_out_of_line(edit cases, registry, number, outcome)
   [number] + @advance(edit cases, registry, places)
 }
@@ -64,13 +105,52 @@ fn Waitlist.take_out_of_line(
   number: Number,
   outcome: Status,
 ) -> List<Place> {
+  proved require @is_sound_but_for(cases, registry, number) and not outcome.is_open()
+  claim @is_sound(cases, registry)
+  claim identical(cases, (old cases).with_item_at(number, Case {
+    filing: (old cases)[number].filing,
+    status: outcome,
+  }))
+
   cases[number].status = outcome
   @uncleared.swap_remove(number)
-  for name in cases[number].filing.creates() {
-    if registry.has_had(name) { @abandoned.swap_remove(name) } else { @abandoned[name] = number }
+  note_proposals(edit @abandoned, registry, number, cases[number].filing)
+  places = @lines.leave(number)
+  prove has_open_cases(@lines, cases)
+  prove knows_proposals(@lines, @abandoned, cases, registry)
+  prove every other: Number, name: Text {
+    if other != number and (old self).lines.leads(other, name) { @lines.leads(other, name) }
   }
 
-  @lines.leave(number)
+  prove every other: Number { @tracks(cases, registry, other) }
+  places
+}
+
+// Notes the names that a closed filing has failed to create.
+fn note_proposals(
+  edit abandoned: Map<Text, Number>,
+  registry: Registry,
+  number: Number,
+  filing: Filing,
+) {
+  claim every name: Text {
+    abandoned.has(name)
+      == if filing.proposes(name) { not registry.has_had(name) } else { (old abandoned).has(name) }
+  }
+
+  names = filing.creates()
+  for at, name in names {
+    invariant every other: Text {
+      abandoned.has(other)
+        == if names[..at].has(other) {
+          not registry.has_had(other)
+        } else {
+          (old abandoned).has(other)
+        }
+    }
+
+    if registry.has_had(name) { abandoned.swap_remove(name) } else { abandoned[name] = number }
+  }
 }
 
 // Examines each of these places, and then those that a return moves up. Returns the filings that
@@ -81,13 +161,21 @@ fn Waitlist.advance(
   registry: Registry,
   places: [Place],
 ) -> List<Number> {
+  proved require @is_sound(cases, registry)
+  claim @is_sound(cases, registry)
+  claim others_only_move_up(old cases, cases, none) and cases.size == old cases.size
+
   var to_examine = SortedSet.of(places), changed = List<Number>()
   while to_examine.pop_first() is some((number, name)) {
+    invariant @is_sound(cases, registry)
+    invariant others_only_move_up(old cases, cases, none) and cases.size == old cases.size
+
     match @examine(cases, registry, number, name) {
       :keep_waiting => continue
       :queue => {
         cases[number].status = :queued
         @uncleared.swap_remove(number)
+        prove every other: Number { @tracks(cases, registry, other) }
       }
       :send_back(why) => for next in @take_out_of_line(
         edit cases,
@@ -116,6 +204,16 @@ fn Waitlist.examine(
   number: Number,
   name: Str,
 ) -> Finding {
+  proved require @is_sound(cases, registry)
+  claim if result is :keep_waiting {
+    @is_sound(cases, registry)
+  } else {
+    @is_sound_but_for(cases, registry, number) and cases[number].status is :waiting
+  }
+
+  claim if result is :queue { @is_all_clear(cases[number].filing, registry, number) }
+
+  prove @tracks(cases, registry, number)
   edit roles = @uncleared.get(number) else return :keep_waiting
   role = roles.get(name) else return :keep_waiting
   if @lines.front(name) != number { return :keep_waiting }

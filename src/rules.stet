@@ -1,0 +1,32 @@
+// What's true of every docket, whatever was filed and whenever the verdicts came. The numbers are
+// those of the rules in NOTES.md.
+part of docket
+
+// Rule 3. A queued filing is on current parcels, and shares no square with another queued one.
+pub proof fn queued_filings_share_no_square(docket: Docket, one: Number, other: Number) {
+  require is_queued(docket.cases, one)
+
+  claim every name: Text {
+    if docket.cases[one].filing.is_on(name) { docket.registry.is_current(name) }
+  }
+
+  claim if other != one and is_queued(docket.cases, other) {
+    every _, owner in docket.registry.land.owners {
+      not (docket.cases[one].filing.is_on(owner) and docket.cases[other].filing.is_on(owner))
+    }
+  }
+}
+
+// Rule 3. A filing is queued ahead of an earlier open one with a name in common only if it's the
+// first ever to propose that name, so that the earlier one came before its parcel was proposed.
+pub proof fn only_a_first_proposal_passes(
+  docket: Docket,
+  earlier: Number,
+  later: Number,
+  name: Text,
+) {
+  require earlier < later, is_open(docket.cases, earlier), is_queued(docket.cases, later)
+  require docket.cases[earlier].filing.mentions(name), docket.cases[later].filing.mentions(name)
+
+  claim is_first_to_propose(docket.cases, later, name)
+}
