@@ -13,8 +13,35 @@ pub type Docket {
   pub readonly cases: List<Case> = [],  // by their numbers
   numbers: Map<Text, Number> = Map(),   // by their ids
   waitlist: Waitlist = Waitlist {},
+  effects: ProofOnly<List<Effect>> = proof_only([]),  // in the order that they happened
 }
   claim @waitlist.is_sound(@cases, @registry)
+  claim every id: Text, number: Number {
+    (@numbers.get(id) == number) == (number < @cases.size and @cases[number].filing.id() == id)
+  }
+  // Rule 4. An accepted filing has taken effect once, and no other has at all.
+  claim every number: Number {
+    @effects.count(effect => effect.number == number)
+      == if is_accepted(@cases, number) { 1 } else { 0 }
+  }
+  // Nothing else changes a parcel or a restriction.
+  claim every method {
+    @effects.size > old @effects.size or identical(@registry, old @registry)
+  }
+  // No effect is undone, and an outcome is final.
+  claim every method { (old @effects).is_prefix_of(@effects) }
+  claim every method {
+    every number, case in old @cases {
+      case.status.is_open() or identical(@cases.get(number), some(case))
+    }
+  }
+
+// A filing that was applied to the registry, and the squares of its parcels at that moment.
+spec data Effect { number: Number, ground: SpecMap<Square, Text> }
+
+spec fn ground_of(filing: Filing, registry: Registry) -> SpecMap<Square, Text> {
+  SpecMap.of(registry.land.owners).filter((_, owner) => filing.is_on(owner))
+}
 
 pub data Case { filing: Filing, status: Status }
 
@@ -45,6 +72,10 @@ pub spec fn is_queued(cases: [Case], number: Number) -> Bool {
   number < cases.size and cases[number].status is :queued
 }
 
+pub spec fn is_accepted(cases: [Case], number: Number) -> Bool {
+  number < cases.size and cases[number].status is :accepted
+}
+
 spec fn proposes(cases: [Case], number: Number, name: Text) -> Bool {
   number < cases.size and cases[number].filing.proposes(name)
 }
@@ -67,7 +98,13 @@ pub spec fn others_only_move_up(before: [Case], after: [Case], number: Number?) 
 
 pub fn Docket.new(owners: Map<Square, Text>) -> Docket { Docket { registry: Registry.new(owners) } }
 
-pub fn Docket.find(self, id: Str) -> Number? { @numbers.get(id) }
+pub fn Docket.find(self, id: Str) -> Number? {
+  claim every number: Number {
+    (result == number) == (number < @cases.size and @cases[number].filing.id() == id)
+  }
+
+  @numbers.get(id)
+}
 
 pub fn Docket.wait_of(self, number: Number) -> Wait {
   Wait {
@@ -81,7 +118,9 @@ pub fn Docket.receive(edit self, filing: Filing) -> List<Number> {
   require @find(filing.id()) is none
   claim identical(@registry, old @registry)
 
-  claim others_only_move_up(old @cases, @cases, none)
+  claim others_only_move_up(old @cases, @cases, none) and @cases.size == old @cases.size + 1
+  claim identical(@cases[old @cases.size].filing, filing)
+    and not is_accepted(@cases, old @cases.size)
 
   @numbers[filing.id()] = @cases.size
   @waitlist.admit(edit @cases, @registry, filing)
@@ -91,9 +130,20 @@ pub fn Docket.receive(edit self, filing: Filing) -> List<Number> {
 pub fn Docket.decide(edit self, number: Number, verdict: Verdict) -> List<Number> {
   require @cases[number].status is :queued and @waitlist.lines.has_turn(number)
   claim verdict is :accept or identical(@registry, old @registry)
+  claim others_only_move_up(old @cases, @cases, number) and @cases.size == old @cases.size
+  claim match verdict {
+    :accept => @cases[number].status is :accepted
+    :reject(reason) => @cases[number].status == :rejected(reason)
+  }
+
+  // An accepted filing is applied once, just as it was filed.
+  claim Registry.apply.calls.size == if verdict is :accept { 1 } else { 0 }
+  claim before Registry.apply(_, filing) { identical(filing, (old @cases)[number].filing) }
 
   match verdict {
     :accept => {
+      spec effect = Effect { number, ground: ground_of(@cases[number].filing, @registry) }
+      @effects = proof_only(@effects + [effect])
       @registry.apply(@cases[number].filing)
       prove every other: Number {
         other == number or @waitlist.tracks(@cases, @registry, other)
@@ -109,6 +159,8 @@ pub fn Docket.decide(edit self, number: Number, verdict: Verdict) -> List<Number
 pub fn Docket.withdraw(edit self, number: Number) -> List<Number> {
   require @cases[number].status.is_open()
   claim identical(@registry, old @registry)
+  claim others_only_move_up(old @cases, @cases, number) and @cases.size == old @cases.size
+  claim @cases[number].status is :withdrawn
 
   @waitlist.close(edit @cases, @registry, number, :withdrawn)
 }
