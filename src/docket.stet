@@ -1,6 +1,6 @@
 // Takes each filing from its receipt to its outcome. It uses no ports, so the same calls always
 // leave the same docket.
-part rules, waitlist, proofs/waitlist
+part rules, waitlist, proofs/order, proofs/waitlist
 
 import sorted { SortedSet }
 import ./filings { Filing }
@@ -18,6 +18,11 @@ pub type Docket {
   claim @waitlist.is_sound(@cases, @registry)
   claim every id: Text, number: Number {
     (@numbers.get(id) == number) == (number < @cases.size and @cases[number].filing.id() == id)
+  }
+  // Rule 3. On each square, the filings have taken effect in order.
+  claim every square: Square { is_in_order(@cases, history_of(@effects, square)) }
+  claim every square, owner in @registry.land.owners {
+    if history_of(@effects, square).last() is some(latest) { comes_first(@cases, latest, owner) }
   }
   // Rule 4. An accepted filing has taken effect once, and no other has at all.
   claim every number: Number {
@@ -41,6 +46,30 @@ spec data Effect { number: Number, ground: SpecMap<Square, Text> }
 
 spec fn ground_of(filing: Filing, registry: Registry) -> SpecMap<Square, Text> {
   SpecMap.of(registry.land.owners).filter((_, owner) => filing.is_on(owner))
+}
+
+// The filings that have taken effect on a square, in the order that they did.
+spec fn history_of(effects: [Effect], square: Square) -> [Number] {
+  opaque
+  effects.filter(effect => effect.ground.has(square)).map(effect => effect.number)
+}
+
+// Each filing was received after the one before it, or else came early and was waiting for that
+// one.
+spec fn is_in_order(cases: [Case], history: [Number]) -> Bool {
+  opaque
+  every at in 1..history.size { may_follow(cases, history[at], history[at - 1]) }
+}
+
+spec fn may_follow(cases: [Case], next: Number, previous: Number) -> Bool {
+  previous < next or came_early(cases, next, previous)
+}
+
+// The filing is on a parcel that nobody proposed until `founder` did, later.
+spec fn came_early(cases: [Case], number: Number, founder: Number) -> Bool {
+  number < founder < cases.size and any name: Text {
+    cases[number].filing.is_on(name) and is_first_to_propose(cases, founder, name)
+  }
 }
 
 pub data Case { filing: Filing, status: Status }
@@ -123,7 +152,9 @@ pub fn Docket.receive(edit self, filing: Filing) -> List<Number> {
     and not is_accepted(@cases, old @cases.size)
 
   @numbers[filing.id()] = @cases.size
-  @waitlist.admit(edit @cases, @registry, filing)
+  changed = @waitlist.admit(edit @cases, @registry, filing)
+  proof order_is_kept(old @cases, @cases, none, @effects, @registry.land.owners)
+  changed
 }
 
 // Returns this filing's number, and then those of the others whose status changed as a result.
@@ -140,19 +171,25 @@ pub fn Docket.decide(edit self, number: Number, verdict: Verdict) -> List<Number
   claim Registry.apply.calls.size == if verdict is :accept { 1 } else { 0 }
   claim before Registry.apply(_, filing) { identical(filing, (old @cases)[number].filing) }
 
-  match verdict {
-    :accept => {
-      spec effect = Effect { number, ground: ground_of(@cases[number].filing, @registry) }
-      @effects = proof_only(@effects + [effect])
-      @registry.apply(@cases[number].filing)
-      prove every other: Number {
-        other == number or @waitlist.tracks(@cases, @registry, other)
-      }
-
-      @waitlist.close(edit @cases, @registry, number, :accepted)
+  if verdict is :accept {
+    spec effect = Effect { number, ground: ground_of(@cases[number].filing, @registry) }
+    @effects = proof_only(@effects + [effect])
+    @registry.apply(@cases[number].filing)
+    prove every other: Number {
+      other == number or @waitlist.tracks(@cases, @registry, other)
     }
-    :reject(reason) => @waitlist.close(edit @cases, @registry, number, :rejected(reason))
+
+    proof effect_is_in_order(old self, number, @registry.land.owners)
   }
+
+  outcome: Status = match verdict {
+    :accept => :accepted
+    :reject(reason) => :rejected(reason)
+  }
+
+  changed = @waitlist.close(edit @cases, @registry, number, outcome)
+  proof order_is_kept(old @cases, @cases, number, @effects, @registry.land.owners)
+  changed
 }
 
 // Returns the same as `decide`.
@@ -162,5 +199,7 @@ pub fn Docket.withdraw(edit self, number: Number) -> List<Number> {
   claim others_only_move_up(old @cases, @cases, number) and @cases.size == old @cases.size
   claim @cases[number].status is :withdrawn
 
-  @waitlist.close(edit @cases, @registry, number, :withdrawn)
+  changed = @waitlist.close(edit @cases, @registry, number, :withdrawn)
+  proof order_is_kept(old @cases, @cases, number, @effects, @registry.land.owners)
+  changed
 }

@@ -30,3 +30,19 @@ pub proof fn only_a_first_proposal_passes(
 
   claim is_first_to_propose(docket.cases, later, name)
 }
+
+// Rule 3. The filings on a square took effect in the order that they were received, unless one of
+// them came early.
+pub proof fn ground_keeps_order_of_receipt(docket: Docket, square: Square) {
+  spec history = history_of(docket.effects, square)
+
+  require every number in history {
+    every first in history { not came_early(docket.cases, number, first) }
+  }
+
+  claim every later in 0..history.size {
+    every earlier in 0..later { history[earlier] < history[later] }
+  }
+
+  prove every at in 1..history.size { history[at - 1] < history[at] }
+}
