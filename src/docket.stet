@@ -2,7 +2,7 @@
 // leave the same docket.
 part rules, waitlist, proofs/order, proofs/waitlist
 
-import sorted { SortedSet }
+import sorted { SortedMap }
 import ./filings { Filing }
 import ./land { Square }
 import ./lines { Lines, Number, Place }
@@ -15,7 +15,7 @@ pub type Docket {
   waitlist: Waitlist = Waitlist {},
   effects: ProofOnly<List<Effect>> = proof_only([]),  // in the order that they happened
 }
-  claim @waitlist.is_sound(@cases, @registry)
+  claim @waitlist.is_sound(@cases, @registry) and @waitlist.is_settled(@registry)
   claim every id: Text, number: Number {
     (@numbers.get(id) == number) == (number < @cases.size and @cases[number].filing.id() == id)
   }
@@ -179,6 +179,7 @@ pub fn Docket.decide(edit self, number: Number, verdict: Verdict) -> List<Number
       other == number or @waitlist.tracks(@cases, @registry, other)
     }
 
+    prove @waitlist.is_settled(@registry)
     proof effect_is_in_order(old self, number, @registry.land.owners)
   }
 

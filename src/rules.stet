@@ -46,3 +46,60 @@ pub proof fn ground_keeps_order_of_receipt(docket: Docket, square: Square) {
 
   prove every at in 1..history.size { history[at - 1] < history[at] }
 }
+
+// Rule 5. A filing waits only for a parcel that nobody has proposed, or for an open filing that's
+// ahead of it on one of its names.
+pub proof fn nobody_waits_for_an_unrelated_filing(docket: Docket, number: Number) {
+  spec filed = docket.cases
+
+  require number < filed.size, filed[number].status is :waiting
+
+  claim any name: Text {
+    (filed[number].filing.is_on(name) and is_unknown(docket, name))
+      or (filed[number].filing.mentions(name)
+        and any other: Number { is_ahead(filed, other, number, name) })
+  }
+
+  spec name = docket.waitlist.uncleared[number].key_at(0)
+  prove docket.waitlist.awaits(number, name) and docket.waitlist.lines.holds(number, name)
+  prove not docket.waitlist.is_due(docket.registry, number, name)
+  if docket.waitlist.lines.front(name) is some(leader) {
+    prove if leader == number {
+      is_unknown(docket, name)
+    } else {
+      is_ahead(filed, leader, number, name)
+    }
+  }
+}
+
+// Rule 6. No filing stays open for a parcel that has fallen through. Each parcel that it's on is
+// current, or has never been proposed, or is still proposed by an open filing that's ahead of it.
+pub proof fn nobody_waits_for_a_failed_filing(docket: Docket, number: Number, name: Text) {
+  spec filed = docket.cases
+
+  require is_open(filed, number), filed[number].filing.is_on(name)
+
+  claim docket.registry.is_current(name) or is_unknown(docket, name) or any other: Number {
+    is_ahead(filed, other, number, name) and proposes(filed, other, name)
+  }
+
+  prove docket.waitlist.lines.holds(number, name)
+  if docket.waitlist.lines.front(name) is some(leader) {
+    prove docket.waitlist.tracks(filed, docket.registry, leader)
+    prove not docket.waitlist.is_due(docket.registry, leader, name)
+    prove leader == number or is_ahead(filed, leader, number, name)
+  }
+}
+
+// There has never been such a parcel, nor a filing to create it.
+spec fn is_unknown(docket: Docket, name: Text) -> Bool {
+  not docket.registry.has_had(name)
+    and every number: Number { not proposes(docket.cases, number, name) }
+}
+
+spec fn is_ahead(cases: [Case], other: Number, number: Number, name: Text) -> Bool {
+  other != number
+    and is_open(cases, other)
+    and cases[other].filing.mentions(name)
+    and (other < number or is_first_to_propose(cases, other, name))
+}

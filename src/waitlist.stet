@@ -20,8 +20,8 @@ fn Waitlist.admit(
   registry: Registry,
   filing: Filing,
 ) -> List<Number> {
-  proved require @is_sound(cases, registry)
-  claim @is_sound(cases, registry)
+  proved require @is_sound(cases, registry) and @is_settled(registry)
+  claim @is_sound(cases, registry) and @is_settled(registry)
   claim others_only_move_up(old cases, cases, none) and cases.size == old cases.size + 1
   claim identical(cases[old cases.size].filing, filing)
   claim cases[old cases.size].status is :waiting | :queued | :returned(_)
@@ -37,17 +37,32 @@ fn Waitlist.admit(
   }
 
   prove every other: Number { other == number or @tracks(cases, registry, other) }
+  prove every other: Number, name: Text {
+    if other != number and @lines.leads(other, name) { (old self).lines.leads(other, name) }
+  }
+
+  prove @is_settled(registry)
   spec admitted = cases
   if registry.objection(filing) is some(reason) {
     return @close(edit cases, registry, number, :returned(Return { reason }))
   }
 
+  spec joined = self
   @uncleared[number] = roles_in(filing)
+  prove every other: Number, name: Text {
+    other == number or @is_due(registry, other, name) == joined.is_due(registry, other, name)
+  }
+
   prove @tracks(cases, registry, number)
   prove every other: Number { @tracks(cases, registry, other) }
-  var changed = @advance(edit cases, registry, filing.names().map(name => (number, name)))
+  places: List<Place> = filing.names().map(name => (number, name))
+  prove every name: Text {
+    if filing.mentions(name) { places.has((number, name)) }
+  }
+
+  var changed = @advance(edit cases, registry, places)
   while cases[number].status is :waiting and @lines.deadlocked_with(number) is some(early) {
-    invariant @is_sound(cases, registry)
+    invariant @is_sound(cases, registry) and @is_settled(registry)
     invariant others_only_move_up(admitted, cases, none) and cases.size == admitted.size
 
     prove is_open(cases, early) and cases[early].status is :waiting
@@ -89,7 +104,8 @@ fn Waitlist.close(
   outcome: Status,
 ) -> List<Number> {
   proved require @is_sound_but_for(cases, registry, number) and not outcome.is_open()
-  claim @is_sound(cases, registry)
+  proved require @is_settled(registry)
+  claim @is_sound(cases, registry) and @is_settled(registry)
   claim others_only_move_up(old cases, cases, number) and cases.size == old cases.size
   claim cases[number].status == outcome
 
@@ -111,6 +127,12 @@ fn Waitlist.take_out_of_line(
     filing: (old cases)[number].filing,
     status: outcome,
   }))
+
+  claim every other: Number, name: Text {
+    if @is_due(registry, other, name) {
+      other != number and ((old self).is_due(registry, other, name) or result.has((other, name)))
+    }
+  }
 
   cases[number].status = outcome
   @uncleared.swap_remove(number)
@@ -162,14 +184,23 @@ fn Waitlist.advance(
   places: [Place],
 ) -> List<Number> {
   proved require @is_sound(cases, registry)
-  claim @is_sound(cases, registry)
+  proved require every number: Number, name: Text {
+    if @is_due(registry, number, name) { places.has((number, name)) }
+  }
+
+  claim @is_sound(cases, registry) and @is_settled(registry)
   claim others_only_move_up(old cases, cases, none) and cases.size == old cases.size
 
-  var to_examine = SortedSet.of(places), changed = List<Number>()
-  while to_examine.pop_first() is some((number, name)) {
-    invariant @is_sound(cases, registry)
+  var to_examine = SortedMap<Place, ()>.new(), changed = List<Number>()
+  add_places(edit to_examine, places)
+  while to_examine.pop_first() is some(entry) {
+    invariant @is_sound(cases, registry) and to_examine.is_valid()
     invariant others_only_move_up(old cases, cases, none) and cases.size == old cases.size
+    invariant every other: Number, line: Text {
+      if @is_due(registry, other, line) { to_examine.has((other, line)) }
+    }
 
+    (number, name) = entry.key
     match @examine(cases, registry, number, name) {
       :keep_waiting => continue
       :queue => {
@@ -177,13 +208,9 @@ fn Waitlist.advance(
         @uncleared.swap_remove(number)
         prove every other: Number { @tracks(cases, registry, other) }
       }
-      :send_back(why) => for next in @take_out_of_line(
-        edit cases,
-        registry,
-        number,
-        :returned(why),
-      ) {
-        _ = to_examine.add(next)
+      :send_back(why) => {
+        moved_up = @take_out_of_line(edit cases, registry, number, :returned(why))
+        add_places(edit to_examine, moved_up)
       }
     }
 
@@ -191,6 +218,23 @@ fn Waitlist.advance(
   }
 
   changed
+}
+
+fn add_places(edit to_examine: SortedMap<Place, ()>, places: [Place]) {
+  proved require to_examine.is_valid()
+  claim to_examine.is_valid()
+  claim every place: Place {
+    to_examine.has(place) == ((old to_examine).has(place) or places.has(place))
+  }
+
+  for at, place in places {
+    invariant to_examine.is_valid()
+    invariant every other: Place {
+      to_examine.has(other) == ((old to_examine).has(other) or places[..at].has(other))
+    }
+
+    _ = to_examine.put(place, ())
+  }
 }
 
 type Finding = keep_waiting | queue | send_back(Return)
@@ -209,6 +253,11 @@ fn Waitlist.examine(
     @is_sound(cases, registry)
   } else {
     @is_sound_but_for(cases, registry, number) and cases[number].status is :waiting
+  }
+
+  claim if result is :keep_waiting { not @is_due(registry, number, name) }
+  claim every other: Number, line: Text {
+    if @is_due(registry, other, line) { (old self).is_due(registry, other, line) }
   }
 
   claim if result is :queue { @is_all_clear(cases[number].filing, registry, number) }

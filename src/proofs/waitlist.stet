@@ -83,3 +83,15 @@ spec fn Waitlist.is_all_clear(self, filing: Filing, registry: Registry, number: 
     if filing.mentions(name) { @is_clear(filing, registry, number, name) }
   }
 }
+
+// The filing leads the line of a name that it awaits, so examining it would clear the name or
+// return it. The exception is a parcel that nobody has proposed yet.
+spec fn Waitlist.is_due(self, registry: Registry, number: Number, name: Text) -> Bool {
+  @awaits(number, name)
+    and @lines.leads(number, name)
+    and (@uncleared[number][name] is :created or registry.has_had(name) or @abandoned.has(name))
+}
+
+spec fn Waitlist.is_settled(self, registry: Registry) -> Bool {
+  every number: Number, name: Text { not @is_due(registry, number, name) }
+}
