@@ -125,6 +125,15 @@ pub spec fn others_only_move_up(before: [Case], after: [Case], number: Number?) 
   }
 }
 
+// `changed` has exactly the filings that are new, or whose status is different.
+pub spec fn lists_changes(changed: [Number], before: [Case], after: [Case]) -> Bool {
+  every number: Number {
+    changed.has(number)
+      == (number < after.size
+        and (number >= before.size or after[number].status != before[number].status))
+  }
+}
+
 pub fn Docket.new(owners: Map<Square, Text>) -> Docket { Docket { registry: Registry.new(owners) } }
 
 pub fn Docket.find(self, id: Str) -> Number? {
@@ -145,6 +154,7 @@ pub fn Docket.wait_of(self, number: Number) -> Wait {
 // Returns the new filing's number, and then those of any others whose status it changed.
 pub fn Docket.receive(edit self, filing: Filing) -> List<Number> {
   require @find(filing.id()) is none
+  claim lists_changes(result, old @cases, @cases)
   claim identical(@registry, old @registry)
 
   claim others_only_move_up(old @cases, @cases, none) and @cases.size == old @cases.size + 1
@@ -160,6 +170,7 @@ pub fn Docket.receive(edit self, filing: Filing) -> List<Number> {
 // Returns this filing's number, and then those of the others whose status changed as a result.
 pub fn Docket.decide(edit self, number: Number, verdict: Verdict) -> List<Number> {
   require @cases[number].status is :queued and @waitlist.lines.has_turn(number)
+  claim lists_changes(result, old @cases, @cases)
   claim verdict is :accept or identical(@registry, old @registry)
   claim others_only_move_up(old @cases, @cases, number) and @cases.size == old @cases.size
   claim match verdict {
@@ -197,6 +208,7 @@ pub fn Docket.decide(edit self, number: Number, verdict: Verdict) -> List<Number
 pub fn Docket.withdraw(edit self, number: Number) -> List<Number> {
   require @cases[number].status.is_open()
   claim identical(@registry, old @registry)
+  claim lists_changes(result, old @cases, @cases)
   claim others_only_move_up(old @cases, @cases, number) and @cases.size == old @cases.size
   claim @cases[number].status is :withdrawn
 

@@ -26,8 +26,28 @@ pub data InUse {}
 // The only writer of a registry's file. It keeps other writers out until it's dropped.
 pub type Journal { file: io.Appender }
 
+// The filing that an entry closes.
+pub spec fn Entry.subject(self, state: Docket) -> Number? {
+  match self {
+    :received(_) => none
+    :accepted(id) | :rejected(id, _) | :withdrawn(id) => state.find(id)
+  }
+}
+
 // Returns the filings whose status changed, or none if the entry doesn't fit this docket.
 pub fn Entry.apply_to(self, edit state: Docket) -> List<Number>? {
+  claim result is not none or identical(state, old state)
+  claim if result is some(changed) { docket.lists_changes(changed, old state.cases, state.cases) }
+  claim docket.others_only_move_up(old state.cases, state.cases, @subject(old state))
+
+  // Only an acceptance changes the registry, and it accepts just the filing that it names.
+  claim self is :accepted(_) or identical(state.registry, old state.registry)
+  claim every number: Number {
+    docket.is_accepted(state.cases, number)
+      == (docket.is_accepted(old state.cases, number)
+        or (result is not none and self is :accepted(_) and @subject(old state) == number))
+  }
+
   match self {
     :received(filing) => if state.find(filing.id()) is none { state.receive(filing) } else { none }
     :accepted(id) => decide(edit state, id, :accept)

@@ -25,6 +25,7 @@ fn Waitlist.admit(
   claim others_only_move_up(old cases, cases, none) and cases.size == old cases.size + 1
   claim identical(cases[old cases.size].filing, filing)
   claim cases[old cases.size].status is :waiting | :queued | :returned(_)
+  claim lists_changes(result, old cases, cases)
 
   number = cases.size
   founded = filing.creates().filter(name => @is_unheard_of(registry, name))
@@ -64,6 +65,7 @@ fn Waitlist.admit(
   while cases[number].status is :waiting and @lines.deadlocked_with(number) is some(early) {
     invariant @is_sound(cases, registry) and @is_settled(registry)
     invariant others_only_move_up(admitted, cases, none) and cases.size == admitted.size
+    invariant lists_changes(changed, admitted, cases)
 
     prove is_open(cases, early) and cases[early].status is :waiting
     reason = "it needs a parcel from filing {filing.id()}, which came later and has to wait for it"
@@ -108,6 +110,7 @@ fn Waitlist.close(
   claim @is_sound(cases, registry) and @is_settled(registry)
   claim others_only_move_up(old cases, cases, number) and cases.size == old cases.size
   claim cases[number].status == outcome
+  claim lists_changes(result, old cases, cases)
 
   places = @take_out_of_line(edit cases, registry, number, outcome)
   [number] + @advance(edit cases, registry, places)
@@ -190,12 +193,14 @@ fn Waitlist.advance(
 
   claim @is_sound(cases, registry) and @is_settled(registry)
   claim others_only_move_up(old cases, cases, none) and cases.size == old cases.size
+  claim lists_changes(result, old cases, cases)
 
   var to_examine = SortedMap<Place, ()>.new(), changed = List<Number>()
   add_places(edit to_examine, places)
   while to_examine.pop_first() is some(entry) {
     invariant @is_sound(cases, registry) and to_examine.is_valid()
     invariant others_only_move_up(old cases, cases, none) and cases.size == old cases.size
+    invariant lists_changes(changed, old cases, cases)
     invariant every other: Number, line: Text {
       if @is_due(registry, other, line) { to_examine.has((other, line)) }
     }
