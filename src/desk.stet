@@ -1,8 +1,8 @@
 // The worker's decisions: what to do with each line of input and each answer, and which review to
 // start next. It uses no ports, and leaves what has to be saved and printed in a batch.
 import json { Json }
-import sorted { SortedSet }
-import ./docket { Docket }
+import sorted { SortedMap }
+import ./docket { Docket, is_accepted, is_queued }
 import ./filings { Filing, Merger, Restriction, Split }
 import ./journal { Entry }
 import ./lines { Number }
@@ -19,7 +19,7 @@ Request is Json { tag = :member("type") }
 pub type Desk {
   pub readonly state: Docket,
   max_reviews: Size,
-  to_review: SortedSet<Number>,
+  to_review: SortedMap<Number, ()>,
   in_review: Set<Number> = Set(),
   retries: Retries = Retries.new(),
   has_input_ended: Bool = false,
@@ -27,6 +27,28 @@ pub type Desk {
   batch: Batch = Batch {},
 }
   claim @in_review.size <= @max_reviews
+  // A review ends only when its answer comes.
+  claim every method except [start_review, end_review] { identical(@in_review, old @in_review) }
+  // Rule 3. Only a queued filing is in review, and it stays queued until its answer comes.
+  claim every number in @in_review { is_queued(@state.cases, number) }
+  // Any other that's due a review is queued too, and is due only one.
+  claim @to_review.is_valid() and every number: Number {
+    if @to_review.has(number) or @retries.has(number) {
+      is_queued(@state.cases, number)
+        and not @in_review.has(number)
+        and @to_review.has(number) != @retries.has(number)
+    }
+  }
+  // Rule 4. Only the end of a review accepts a filing, or changes a parcel or a restriction.
+  claim every method except [end_review, enter] {
+    identical(@state.registry, old @state.registry) and every number: Number {
+      is_accepted(@state.cases, number) == is_accepted(old @state.cases, number)
+    }
+  }
+  // Rule 7. The docket never changes without an entry for the journal.
+  claim every method {
+    identical(@state, old @state) or @batch.entries.size > old @batch.entries.size
+  }
 
 // The entries have to be saved before the output is printed.
 pub data Batch { entries: List<Entry> = [], output: Text = "", warnings: List<Text> = [] }
@@ -47,9 +69,14 @@ spec fn is_briefed(state: Docket, assignment: Assignment) -> Bool {
 
 // Reviews that an earlier run didn't finish are started again.
 pub fn Desk.new(take state: Docket, max_reviews: Size) -> Desk {
-  var to_review = SortedSet<Number>.new()
+  var to_review = SortedMap<Number, ()>.new()
   for number, case in state.cases {
-    if case.status is :queued { _ = to_review.add(number) }
+    invariant to_review.is_valid()
+    invariant every other: Number {
+      to_review.has(other) == (other < number and is_queued(state.cases, other))
+    }
+
+    if case.status is :queued { _ = to_review.put(number, ()) }
   }
 
   Desk { state, max_reviews, to_review }
@@ -105,11 +132,22 @@ fn Desk.announce(edit self, notice: Notice) { @batch.output.add(notice.to_line()
 
 // Every change to the docket goes through here, so that the journal can repeat it.
 fn Desk.enter(edit self, take entry: Entry) {
+  proved require if entry.subject(@state) is some(number) {
+    not (@to_review.has(number) or @in_review.has(number) or @retries.has(number))
+  }
+
   changed = entry.apply_to(edit @state) else panic("the desk only makes entries that fit")
   @batch.entries.push(entry)
   @batch.output.add(notices.report_changes(@state, changed))
-  for number in changed {
-    if @state.cases[number].status is :queued { _ = @to_review.add(number) }
+  for at, number in changed {
+    invariant @to_review.is_valid()
+    invariant every other: Number {
+      @to_review.has(other)
+        == ((old @to_review).has(other)
+          or (changed[..at].has(other) and is_queued(@state.cases, other)))
+    }
+
+    if @state.cases[number].status is :queued { _ = @to_review.put(number, ()) }
   }
 }
 
@@ -124,9 +162,25 @@ pub fn Desk.next_retry(self) -> MonotonicTime? { @retries.next_time() }
 pub fn Desk.start_review(edit self, now: MonotonicTime) -> Assignment? {
   claim if result is some(assignment) { is_briefed(@state, assignment) }
 
-  while @retries.pop_due(now) is some(due) { _ = @to_review.add(due) }
+  // A filing is never handed out while it's still in review, and it's in review from then on.
+  claim if result is some(assignment) { not (old @in_review).has(assignment.number) }
+  claim every number: Number {
+    @in_review.has(number) == ((old @in_review).has(number) or result?.number == number)
+  }
+
+  while @retries.pop_due(now) is some(due) {
+    invariant @to_review.is_valid()
+    invariant every number: Number {
+      not (@to_review.has(number) and @retries.has(number))
+        and (@to_review.has(number) or @retries.has(number))
+          == ((old @to_review).has(number) or (old @retries).has(number))
+    }
+
+    _ = @to_review.put(due, ())
+  }
+
   if @in_review.size >= @max_reviews { return none }
-  number = try @to_review.pop_first()
+  number = (try @to_review.pop_first()).key
   @in_review.add(number)
   filing = @state.cases[number].filing
   @announce(Notice { id: filing.id(), event: :reviewing })
@@ -136,6 +190,14 @@ pub fn Desk.start_review(edit self, now: MonotonicTime) -> Assignment? {
 
 pub fn Desk.end_review(edit self, number: Number, answer: Answer, now: MonotonicTime) {
   require @in_review.has(number)
+
+  // Rule 4. The filing is accepted if and only if that's the reviewer's verdict, and no other is.
+  claim every other: Number {
+    is_accepted(@state.cases, other)
+      == (is_accepted(old @state.cases, other) or (other == number and answer is :verdict(:accept)))
+  }
+
+  claim answer is :verdict(:accept) or identical(@state.registry, old @state.registry)
 
   @in_review.swap_remove(number)
   id = Text(@state.cases[number].filing.id())
