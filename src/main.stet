@@ -11,6 +11,9 @@ import ./registry
 import ./reviewer { Reviewer }
 import ./worker
 
+// Rule 4. No command changes the registry except by a verdict on the docket.
+claim never uses registry.Registry.apply except [Docket.decide]
+
 // Processes filings that split, merge and restrict parcels of land.
 data Parcels { command: Command }
 

@@ -24,6 +24,13 @@ pub fn Reviewer.check(self) {
 }
 
 pub fn Reviewer.ask(self, brief: Brief) -> Answer {
+  // Rule 4. A filing is accepted only by a reviewer that ran, printed just that, and exited with 0.
+  claim if result is :verdict(:accept) {
+    any exec.run returned run {
+      run.status is :exited(0) and says_accept(run.unchecked_output)
+    }
+  }
+
   options = exec.Start {
     error: :inherit,
     // A review that's stopped takes whatever it started with it. One that finishes may leave a
@@ -43,7 +50,11 @@ pub fn Reviewer.ask(self, brief: Brief) -> Answer {
   }
 }
 
+spec fn says_accept(output: [u8]) -> Bool { output.utf8_lossy().trim() == "accept" }
+
 fn parse_answer(output: [u8]) -> Answer {
+  claim if result is :verdict(:accept) { says_accept(output) }
+
   text = output.utf8_lossy()
   answer = text.trim()
   if answer == "accept" { return :verdict(:accept) }

@@ -95,7 +95,25 @@ fn read_input() {
 }
 
 fn review_filings(outside: Reviewer) {
-  while queue.pop(outbox) is :ok(assignment) {
-    if not queue.put(inbox, :answer(assignment.number, outside.ask(assignment.brief))) { return }
+  // An answer goes back under the number of the filing that the reviewer was asked about.
+  claim before report_answer(number, answer) {
+    last next_assignment returned some(assignment)
+      and assignment.number == number
+      and last Reviewer.ask(_, brief) returned given
+      and identical(brief, assignment.brief)
+      and given == answer
   }
+
+  while next_assignment() is some(assignment) {
+    if not report_answer(assignment.number, outside.ask(assignment.brief)) { return }
+  }
+}
+
+fn next_assignment() -> Assignment? {
+  if queue.pop(outbox) is :ok(assignment) { assignment } else { none }
+}
+
+// Returns false if the worker is stopping.
+fn report_answer(number: Number, answer: Answer) -> Bool {
+  queue.put(inbox, :answer(number, answer))
 }
