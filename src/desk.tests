@@ -1,4 +1,6 @@
+import random
 import ./grid
+import ./model { Model, Planned }
 import ./samples { merge, restrict }
 
 fn desk_with(max_reviews: Size, received: [Filing]) -> Desk {
@@ -100,4 +102,157 @@ test "a damaged line gets one notice, and never a panic" (position: u16, new_byt
   var desk = desk_with(1, [])
   desk.handle_line(1, line)
   expect desk.take_batch().output.lines().size == 1
+}
+
+// A desk at work, and all that the world outside it has seen.
+type Office {
+  desk: Desk,
+  now: MonotonicTime,
+  land: Model = Model.new(),  // with each acceptance applied as it's given
+  reviews: List<Assignment> = [],
+  saved: List<Entry> = [],
+  printed: Text = "",
+}
+
+fn empty_docket() -> Docket {
+  Docket.new(grid.parse(model.map_text) catch _ { panic("it's a map") })
+}
+
+// Starts every review that can start, and then saves and prints, as the worker does.
+fn Office.catch_up(edit self) {
+  while @desk.start_review(@now) is some(assignment) { @reviews.push(assignment) }
+  batch = @desk.take_batch()
+  @saved += batch.entries
+  @printed += batch.output
+
+  // Each reviewer's brief is true for as long as the review lasts, and no two share a square.
+  var in_review = Set<(Int, Int)>()
+  for Assignment { brief, .. } in @reviews {
+    var trial = copy @land
+    ground = trial.apply(brief.filing)
+    expect brief.parcels.flat_map(parcel => parcel.squares).sorted() == ground
+    for square in ground { expect in_review.add(square) }
+    for parcel in brief.parcels {
+      for square in parcel.squares {
+        here = parcel.restrictions.filter(found => (found.only_on else parcel.squares).has(square))
+        expect model.Plot { parcel: parcel.name, restrictions: here.map(found => found.filing) }
+          == @land.plots[square.0]
+      }
+    }
+  }
+
+  // A reviewer is idle only if each queued filing is in review, or is waiting for another try.
+  for number, case in @desk.state.cases {
+    if case.status is :queued and @reviews.size < @desk.max_reviews {
+      expect @reviews.any(review => review.number == number) or @desk.next_retry() is not none
+    }
+  }
+}
+
+fn Office.answer(edit self, at: Int, planned: [Planned]) {
+  number = @reviews.remove(at).number
+  Planned { filing, is_approved } = planned[number]
+  if is_approved { _ = @land.apply(filing) }
+  verdict: docket.Verdict = if is_approved { :accept } else { :reject("no road for {filing.id()}") }
+  @desk.end_review(number, :verdict(verdict), @now)
+}
+
+// The reviews are lost, and the docket is rebuilt from what was saved.
+fn Office.restart(edit self) {
+  var state = empty_docket()
+  for entry in @saved { expect entry.apply_to(edit state) is not none }
+  expect state.cases == @desk.state.cases
+  @desk = Desk.new(state, @desk.max_reviews)
+  @reviews.clear()
+}
+
+// Sends the filings in order, among verdicts, failed reviews, withdrawals, repeats and restarts.
+fn work_through(edit rng: random.Rng, planned: [Planned]) -> Office {
+  var office = Office { desk: Desk.new(empty_docket(), 1 + rng.below(4)), now: Clock.monotonic() }
+  var sent = 0
+  while sent < planned.size {
+    earlier = planned[rng.below(sent + 1)].filing
+    match rng.below(20) {
+      0..=4 if not office.reviews.is_empty() =>
+        office.answer(rng.below(office.reviews.size), planned)
+      5 | 6 if not office.reviews.is_empty() => {
+        number = office.reviews.remove(rng.below(office.reviews.size)).number
+        office.desk.end_review(number, :no_verdict("it crashed"), office.now)
+      }
+      7..=9 => office.desk.handle_line(1, withdrawal(earlier.id()).bytes)
+      10 if sent > 0 =>
+        office.desk.handle_line(1, json.encode(planned[rng.below(sent)].filing).bytes)
+      11 => office.now += 2s
+      12 => office.restart()
+      else => {
+        office.desk.handle_line(1, json.encode(planned[sent].filing).bytes)
+        sent += 1
+      }
+    }
+
+    office.catch_up()
+  }
+
+  loop {
+    office.now += 1m
+    office.catch_up()
+    if office.reviews.is_empty() { return office }
+    office.answer(rng.below(office.reviews.size), planned)
+  }
+}
+
+test "whatever happens at the desk, each filing is told once how it ended" (seed: u64) {
+  var rng = random.new(seed), serial = Model.new()
+  planned = model.plan(edit rng, 20)
+  office = work_through(edit rng, planned)
+  printed = office.printed.lines().map(line => json.decode<Notice>(line))
+  for number, Planned { filing, is_approved } in planned {
+    [told] = printed.filter(notice => {
+      notice.id == filing.id() and notice.event is :accepted | :rejected | :returned | :withdrawn
+    }) else panic("{filing.id()} has to end exactly once")
+
+    if office.saved.has(:withdrawn(filing.id())) {
+      expect told.event is :withdrawn
+    } else if not serial.allows(filing) {
+      expect told.event is :returned
+      check_return(office, number, told)
+    } else if is_approved {
+      expect told.event is :accepted
+      _ = serial.apply(filing)
+    } else {
+      expect told.event is :rejected and told.reason == "no road for {filing.id()}"
+    }
+  }
+
+  expect office.land.plots == serial.plots
+}
+
+// A cause is a filing that failed on its own account, and that this one depended on. The reason
+// says how it failed. With no cause, the filing has a fault of its own.
+fn check_return(office: Office, number: Number, told: Notice) {
+  state = office.desk.state
+  filing = state.cases[number].filing
+  reason = told.reason else panic("a return has a reason")
+  cause_id = told.cause else {
+    expect state.registry.objection(filing) is not none
+    return
+  }
+
+  cause = state.find(cause_id) else panic("a cause is a filing")
+  expect match state.cases[cause].status {
+    :rejected(why) => reason.ends_with("filing {cause_id} was rejected: {why}")
+    :returned(own) =>
+      own.cause is none and reason.ends_with("filing {cause_id} was returned: {own.reason}")
+    :withdrawn => reason.ends_with("filing {cause_id} was withdrawn")
+    :waiting | :queued | :accepted => false
+  }
+
+  var lost = state.cases[cause].filing.creates()
+  for case in state.cases[..number] {
+    if case.status is :returned(why) and why.cause == cause { lost += case.filing.creates() }
+  }
+
+  expect filing.needs()
+    .any(name => lost.has(name) and reason.starts_with("parcel {name} was never"))
+  expect cause < number
 }

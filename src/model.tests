@@ -87,11 +87,11 @@ pub fn plan(edit rng: random.Rng, count: Int) -> List<Planned> {
 fn invent(edit rng: random.Rng, hoped: Model, id: Str) -> Filing {
   parcel = pick_parcel(edit rng, hoped)
   match rng.below(4) {
-    0 => :merge(Merger {
-      id,
-      parcels: [parcel, pick_parcel(edit rng, hoped)],
-      into: pick_new_name(edit rng, hoped),
-    })
+    0 => {
+      var parcels: List<filings.Name> = [parcel, pick_parcel(edit rng, hoped)]
+      if rng.below(4) == 0 { parcels.push(pick_parcel(edit rng, hoped)) }
+      :merge(Merger { id, parcels, into: pick_new_name(edit rng, hoped) })
+    }
     1 | 2 if hoped.ground(parcel).size != 1 => {
       names = [pick_new_name(edit rng, hoped), pick_new_name(edit rng, hoped)]
       var into = Map<Text, List<Square>>()
