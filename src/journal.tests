@@ -43,6 +43,14 @@ test "damage before the last write is reported, and the file is left alone" {
   expect Fs.files["registry"] == before
 }
 
+test "a whole last line that can't be read is damage, and isn't dropped as unfinished" {
+  create_with_two_batches()
+  Fs.files["registry"].extend(seal(`[{"sold":"R2"}]`))
+  before = copy Fs.files["registry"]
+  expect add([]) fails Damaged { line_number: 4 }
+  expect Fs.files["registry"] == before
+}
+
 test "an entry that doesn't fit the docket is damage" {
   create_with_two_batches()
   add([
