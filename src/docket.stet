@@ -15,12 +15,14 @@ pub type Docket {
   waitlist: Waitlist = Waitlist {},
   effects: ProofOnly<List<Effect>> = proof_only([]),  // in the order that they happened
 }
+  // rules.stet says what this means for the filings that are queued or waiting.
   claim @waitlist.is_sound(@cases, @registry) and @waitlist.is_settled(@registry)
   claim every id: Text, number: Number {
     (@numbers.get(id) == number) == (number < @cases.size and @cases[number].filing.id() == id)
   }
   // Rule 3. On each square, the filings have taken effect in order.
   claim every square: Square { is_in_order(@cases, history_of(@effects, square)) }
+  // And whichever is next on that square will be in order too.
   claim every square, owner in @registry.land.owners {
     if history_of(@effects, square).last() is some(latest) { comes_first(@cases, latest, owner) }
   }
@@ -156,7 +158,6 @@ pub fn Docket.receive(edit self, filing: Filing) -> List<Number> {
   require @find(filing.id()) is none
   claim lists_changes(result, old @cases, @cases)
   claim identical(@registry, old @registry)
-
   claim others_only_move_up(old @cases, @cases, none) and @cases.size == old @cases.size + 1
   claim identical(@cases[old @cases.size].filing, filing)
     and not is_accepted(@cases, old @cases.size)
@@ -190,7 +191,6 @@ pub fn Docket.decide(edit self, number: Number, verdict: Verdict) -> List<Number
       other == number or @waitlist.tracks(@cases, @registry, other)
     }
 
-    prove @waitlist.is_settled(@registry)
     proof effect_is_in_order(old self, number, @registry.land.owners)
   }
 

@@ -77,6 +77,10 @@ pub fn Filing.names(self) -> List<Text> {
 // Returns what's wrong with a filing that couldn't take effect on any map.
 pub fn Filing.defect(self) -> Text? {
   claim if result is none {
+    any name: Text { @is_on(name) }
+  }
+
+  claim if result is none {
     every name: Text { not (@is_on(name) and @proposes(name)) }
   }
 

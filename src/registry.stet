@@ -57,6 +57,10 @@ pub fn Registry.has_had(self, name: Str) -> Bool { @is_current(name) or @retired
 // Returns the reason that the filing can't take effect, now or after any other filing. A parcel's
 // squares never change, and its name is never used again, so waiting wouldn't help.
 pub fn Registry.objection(self, filing: Filing) -> Text? {
+  claim if result is none {
+    any name: Text { filing.is_on(name) }
+  }
+
   // A retired parcel can't be used, and a name can't be given twice.
   claim if result is none {
     every name: Text {

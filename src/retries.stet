@@ -66,9 +66,6 @@ pub fn Retries.wind_down(edit self) {
   @is_winding_down = true
   for number in @failures.filter((_, failed) => failed.count >= last_tries).keys() {
     invariant @schedule.is_valid()
-    invariant every slot: (MonotonicTime, Number) {
-      if @schedule.has(slot) { (old @schedule).has(slot) }
-    }
 
     _ = @schedule.remove((@failures[number].next_try, number))
   }

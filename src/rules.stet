@@ -43,8 +43,6 @@ pub proof fn ground_keeps_order_of_receipt(docket: Docket, square: Square) {
   claim every later in 0..history.size {
     every earlier in 0..later { history[earlier] < history[later] }
   }
-
-  prove every at in 1..history.size { history[at - 1] < history[at] }
 }
 
 // Rule 5. A filing waits only for a parcel that nobody has proposed, or for an open filing that's
@@ -61,8 +59,6 @@ pub proof fn nobody_waits_for_an_unrelated_filing(docket: Docket, number: Number
   }
 
   spec name = docket.waitlist.uncleared[number].key_at(0)
-  prove docket.waitlist.awaits(number, name) and docket.waitlist.lines.holds(number, name)
-  prove not docket.waitlist.is_due(docket.registry, number, name)
   if docket.waitlist.lines.front(name) is some(leader) {
     prove if leader == number {
       is_unknown(docket, name)
@@ -85,8 +81,6 @@ pub proof fn nobody_waits_for_a_failed_filing(docket: Docket, number: Number, na
 
   prove docket.waitlist.lines.holds(number, name)
   if docket.waitlist.lines.front(name) is some(leader) {
-    prove docket.waitlist.tracks(filed, docket.registry, leader)
-    prove not docket.waitlist.is_due(docket.registry, leader, name)
     prove leader == number or is_ahead(filed, leader, number, name)
   }
 }

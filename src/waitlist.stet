@@ -54,6 +54,9 @@ fn Waitlist.admit(
     other == number or @is_due(registry, other, name) == joined.is_due(registry, other, name)
   }
 
+  prove every name: Text { @awaits(number, name) == filing.mentions(name) }
+  prove every name: Text { not (filing.is_on(name) and filing.proposes(name)) }
+  prove not @uncleared[number].is_empty()
   prove @tracks(cases, registry, number)
   prove every other: Number { @tracks(cases, registry, other) }
   places: List<Place> = filing.names().map(name => (number, name))
@@ -147,7 +150,6 @@ fn Waitlist.take_out_of_line(
     if other != number and (old self).lines.leads(other, name) { @lines.leads(other, name) }
   }
 
-  prove every other: Number { @tracks(cases, registry, other) }
   places
 }
 
@@ -232,14 +234,7 @@ fn add_places(edit to_examine: SortedMap<Place, ()>, places: [Place]) {
     to_examine.has(place) == ((old to_examine).has(place) or places.has(place))
   }
 
-  for at, place in places {
-    invariant to_examine.is_valid()
-    invariant every other: Place {
-      to_examine.has(other) == ((old to_examine).has(other) or places[..at].has(other))
-    }
-
-    _ = to_examine.put(place, ())
-  }
+  for place in places { _ = to_examine.put(place, ()) }
 }
 
 type Finding = keep_waiting | queue | send_back(Return)

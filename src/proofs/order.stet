@@ -29,20 +29,6 @@ proof fn order_is_kept(
   require keeps_order(before, effects, owners), others_only_move_up(before, after, number)
   require if number is some(closed) { not is_open(after, closed) }
   claim keeps_order(after, effects, owners)
-
-  prove every first: Number, name: Text {
-    if is_first_to_propose(before, first, name) { is_first_to_propose(after, first, name) }
-  }
-
-  prove every next: Number, previous: Number {
-    if may_follow(before, next, previous) { may_follow(after, next, previous) }
-  }
-
-  prove every latest: Number, name: Text {
-    if comes_first(before, latest, name) { comes_first(after, latest, name) }
-  }
-
-  prove every square: Square { is_in_order(after, history_of(effects, square)) }
 }
 
 // Nor does applying a queued filing, which leaves the squares with these owners.
