@@ -217,7 +217,11 @@ pub fn Desk.end_review(edit self, number: Number, answer: Answer, now: Monotonic
   }
 }
 
-pub fn Desk.take_batch(edit self) -> Batch { replace(edit @batch, Batch {}) }
+pub fn Desk.take_batch(edit self) -> Batch {
+  claim identical(result, old @batch) and @batch.entries.is_empty() and @batch.output.is_empty()
+
+  replace(edit @batch, Batch {})
+}
 
 // Returns true if nothing more can happen in this run.
 pub fn Desk.is_finished(self) -> Bool {
