@@ -22,7 +22,7 @@
 1. Every square belongs to exactly one current parcel.
 2. A restriction stays on its ground through every split and merger, and reaches no other ground.
 3. Filings that touch the same ground take effect in the order they were received, and are never in
-   review together.
+   review together. The first question above has the one exception to that order.
 4. Nothing takes effect unless the reviewer accepted it, and nothing takes effect twice.
 5. A filing never waits for an unrelated one, except for a free reviewer.
 6. When a split or a merger falls through, every filing that depended on it is returned, with the

@@ -60,28 +60,48 @@ may see a filing more than once, as it also may after a restart.
 
 ## What's proved and what's tested
 
-Proved:
+Proved, for any filings and any timing of the verdicts:
 
-- Every square belongs to exactly one current parcel, and no square is ever added or lost. A split
-  moves each of its parcel's squares to a piece that lists it, a merger moves its parcels' squares to
-  the new one, and neither moves any other.
-- A restriction is put on exactly its parcel's squares, and no split or merger changes which squares
-  it's on. Listing a parcel's restrictions from its squares is only tested.
-- Receiving, rejecting or withdrawing a filing changes no parcel and no restriction.
-- A filing doesn't have its turn while an earlier one in line has a parcel name in common with it,
-  unless it's marked as the first to propose that name. With no earlier or marked filing on any of
-  its names, it does have its turn.
-- The worker prints a batch of notices only after that batch's journal entries are written and synced.
+- **Parcels.** Every square belongs to exactly one current parcel, and no square is ever added or
+  lost. A split moves each of its parcel's squares to a piece that lists it, a merger moves its
+  parcels' squares to the new one, and neither moves any other.
+- **Restrictions.** One is put on exactly its parcel's squares, and no split or merger changes which
+  squares it's on. A parcel's description has exactly its squares, and each restriction that's on any
+  of them, once, oldest first and for exactly the squares that it covers.
+- **Order.** On each square, every filing that took effect was received after the one before it.
+  There's one exception, which NOTES.md explains: a filing that came before anyone had proposed its
+  parcel may directly follow the first filing to propose it.
+- **Reviews.** Only a queued filing is in review, and no two queued filings share a square. A filing
+  isn't handed out again while it's in review. Its brief has that filing and a description of every
+  parcel that it splits, merges or restricts, and of no other.
+- **Acceptance.** A parcel or a restriction changes only when a filing is accepted. An accepted filing
+  takes effect once, as it was filed, and no outcome is ever changed. The worker accepts a filing only
+  when that's the answer to its review. That answer is given only if the reviewer, asked about that
+  filing, printed `accept` and exited with 0.
+- **Returns.** No filing stays open for a parcel whose split or merger has fallen through, unless
+  another filing has created that parcel, or is ahead of it and still proposes to. When one filing
+  arrives or ends, others can only go from waiting to queued or returned.
+- **Waiting.** A filing is parked or held only for a parcel that nobody has proposed, or for an open
+  filing that's ahead of it and has a parcel name in common with it.
+- **Saving.** The worker makes a journal entry whenever it changes a filing. It prints a batch of
+  notices only after that batch's entries are written and synced.
 
-Checked at run time: a filing has its turn whenever a verdict on it is applied.
+The claims on order, acceptance, returns and waiting are mostly on `Docket` in src/docket.stet, in
+src/rules.stet, and on `Desk` in src/desk.stet. They're about one run, starting from whatever the
+journal's entries rebuild, and say nothing of a call that panics.
+
+Checked at run time: a filing has its turn whenever a verdict on it is applied, and a journal's
+entries fit the docket that they're applied to.
 
 Only tested:
 
-- That turns by name keep the order on the ground, through every split and merger. Random filings
-  with random timing end just as they do in a plain model that takes one at a time, and no two on
-  the same square are in review together. Shuffled filings keep the order in NOTES.md, and never
-  deadlock.
-- Returns and their reasons, retries, the limit on reviews at once, and all input and output.
+- That no filing is returned without need, and that each return has the right reason and cause.
+  Random filings, with random timing, withdrawals, failed reviews and restarts, end just as they do in
+  a plain model that takes one at a time.
+- That filings which come early never wait for each other in a circle.
+- That every queued filing gets its review: retries, the oldest going first, and `--jobs`.
+- Carrying briefs and answers between the worker's tasks, and all input and output. That includes the
+  JSON that a reviewer or a user reads, a parcel's `from`, and that each outcome is printed once.
 - That nothing reported is lost or done twice, under simulated kills, power cuts and disk failures.
 - Size: the scripts in test/ use a million squares and backlogs of 50,000 filings. The whole history
   is kept in memory, at about 1 KB a filing and 300 bytes a square, and each command reads all of it.
