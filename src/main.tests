@@ -166,6 +166,19 @@ test "a rejected split's dependents are returned without a review" with scenario
   })
 }
 
+test "a filing whose name has been taken is returned at once, and frees its ground" with scenarios {
+  with_registry(() => {
+    filed = [
+      split_a(),
+      merge("Stuck", "W Typo", "N"),
+      merge("Clash", "B C", "W"),
+      restrict("R", "B"),
+    ]
+    expect outcomes(work_on(filed).stdout) == ["S accepted", "Clash returned", "R accepted"]
+    expect events(run_command("pending land").stdout) == ["Stuck parked"]
+  })
+}
+
 test "a parked filing waits for a later run" with scenarios {
   with_registry(() => {
     parked = `{"id":"R","event":"parked","missing":["W"]}` + "\n"
