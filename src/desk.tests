@@ -141,6 +141,11 @@ fn Office.catch_up(edit self) {
     }
   }
 
+  // An open filing holds up others, so it has to have a chance of taking effect.
+  for case in @desk.state.cases {
+    if case.status.is_open() { expect not @land.rules_out(case.filing) }
+  }
+
   // A reviewer is idle only if each queued filing is in review, or is waiting for another try.
   for number, case in @desk.state.cases {
     if case.status is :queued and @reviews.size < @desk.max_reviews {

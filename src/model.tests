@@ -38,6 +38,13 @@ pub fn Model.allows(self, filing: Filing) -> Bool {
   }
 }
 
+// The filing couldn't take effect, even if all the parcels that it lacks were still to be created.
+pub fn Model.rules_out(self, filing: Filing) -> Bool {
+  if filing.needs().all(name => @used_names.has(name)) { return not @allows(filing) }
+  filing.needs().any(name => @used_names.has(name) and @ground(name).is_empty())
+    or filing.creates().any(name => @used_names.has(name))
+}
+
 // Returns the squares that the filing touched.
 pub fn Model.apply(edit self, filing: Filing) -> List<Square> {
   expect @allows(filing)
