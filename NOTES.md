@@ -32,9 +32,10 @@
 ## Other rules
 
 - A parcel name is one word, compared exactly, and is never used for a second parcel. A filing that
-  proposes the same name as an earlier open one is held, and is returned if that one is accepted.
+  proposes the same name as an earlier open one is held, and is returned as soon as that one is
+  accepted.
 - A split needs two or more pieces that divide its parcel exactly, and a merger two or more different
-  parcels. Otherwise it's returned without a review.
+  parcels. Otherwise it's returned without a review, as soon as its fault can be seen.
 - A filing that names a parcel whose split or merger has already fallen through is returned, not
   parked, unless another filing to create it was received in between.
 - If a parked filing and the later one that creates its parcel would wait for each other, the parked

@@ -79,7 +79,17 @@ pub fn Desk.new(take state: Docket, max_reviews: Size) -> Desk {
     if case.status is :queued { _ = to_review.put(number, ()) }
   }
 
-  Desk { state, max_reviews, to_review }
+  var desk = Desk { state, max_reviews, to_review }
+
+  // An earlier version of the program may have left some.
+  for number in 0..desk.state.cases.size { desk.return_if_ruled_out(number) }
+  desk
+}
+
+// Such a filing would be returned when its turn came, but until then it would hold up others.
+fn Desk.return_if_ruled_out(edit self, number: Number) {
+  reason = @state.objection_to(number) else return
+  @enter(:returned(@state.cases[number].filing.id(), reason))
 }
 
 pub fn Desk.handle_line(edit self, line_number: Int, line: [u8]) {
@@ -204,7 +214,9 @@ pub fn Desk.end_review(edit self, number: Number, answer: Answer, now: Monotonic
   match answer {
     :verdict(verdict) => {
       @retries.forget(number)
-      @enter(if verdict is :reject(reason) { :rejected(id, reason) } else { :accepted(id) })
+      if verdict is :reject(reason) { return @enter(:rejected(id, reason)) }
+      @enter(:accepted(id))
+      for other in @state.put_in_doubt_by(number) { @return_if_ruled_out(other) }
     }
     :no_verdict(problem) => {
       plan = match @retries.note_failure(number, now) {

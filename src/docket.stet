@@ -216,3 +216,38 @@ pub fn Docket.withdraw(edit self, number: Number) -> List<Number> {
   proof order_is_kept(old @cases, @cases, number, @effects, @registry.land.owners)
   changed
 }
+
+// Returns why a waiting filing can never take effect, if the registry already shows that.
+pub fn Docket.objection_to(self, number: Number) -> Text? {
+  claim if result is not none { @cases[number].status is :waiting }
+
+  case = @cases[number]
+  if case.status is :waiting { @registry.objection(case.filing) } else { none }
+}
+
+// Returns the open filings that this one's new parcels may have ruled out: those that propose one
+// of their names, and those that split one. Any other is just waiting for its turn on them.
+pub fn Docket.put_in_doubt_by(self, accepted: Number) -> List<Number> {
+  doubtful = @cases[accepted].filing.creates().flat_map(name => {
+    @waitlist.lines.everyone_in(name).filter(number => match @cases[number].filing {
+      :split(_) => true
+      :merge(merger) => merger.into == name
+      :restrict(_) => false
+    })
+  })
+
+  Set.of(doubtful).keys().sorted()
+}
+
+// Returns a filing to its filer ahead of its turn. The result is the same as `decide`'s.
+pub fn Docket.send_back(edit self, number: Number, reason: Str) -> List<Number> {
+  require @cases[number].status is :waiting
+  claim identical(@registry, old @registry)
+  claim lists_changes(result, old @cases, @cases)
+  claim others_only_move_up(old @cases, @cases, number) and @cases.size == old @cases.size
+  claim @cases[number].status is :returned(_)
+
+  changed = @waitlist.close(edit @cases, @registry, number, :returned(Return { reason }))
+  proof order_is_kept(old @cases, @cases, number, @effects, @registry.land.owners)
+  changed
+}

@@ -16,6 +16,7 @@ pub type Entry =
   | accepted(id: Text)
   | rejected(id: Text, reason: Text)
   | withdrawn(id: Text)
+  | returned(id: Text, reason: Text)  // ahead of its turn. Other returns follow from the rules.
 
 Header is Json { is_saved = true }
 pub Entry is Json { is_saved = true }
@@ -30,7 +31,7 @@ pub type Journal { file: io.Appender }
 pub spec fn Entry.subject(self, state: Docket) -> Number? {
   match self {
     :received(_) => none
-    :accepted(id) | :rejected(id, _) | :withdrawn(id) => state.find(id)
+    :accepted(id) | :rejected(id, _) | :withdrawn(id) | :returned(id, _) => state.find(id)
   }
 }
 
@@ -55,6 +56,10 @@ pub fn Entry.apply_to(self, edit state: Docket) -> List<Number>? {
     :withdrawn(id) => {
       number = try state.find(id)
       if state.cases[number].status.is_open() { state.withdraw(number) } else { none }
+    }
+    :returned(id, reason) => {
+      number = try state.find(id)
+      if state.cases[number].status is :waiting { state.send_back(number, reason) } else { none }
     }
   }
 }

@@ -21,7 +21,9 @@ fn create_with_two_batches() {
 test "the docket is rebuilt from every kind of entry" {
   create_with_two_batches()
   add([:rejected("R2", "no\nroad"), :received(restrict("R3", "X")), :withdrawn("R3")])
-  expect statuses() == [:accepted, :rejected("no\nroad"), :withdrawn]
+  add([:received(restrict("R4", "X")), :returned("R4", "why")])
+  expect statuses()
+    == [:accepted, :rejected("no\nroad"), :withdrawn, :returned(docket.Return { reason: "why" })]
 }
 
 test "an unfinished last write is dropped, wherever it was cut" {
@@ -54,7 +56,13 @@ test "a whole last line that can't be read is damage, and isn't dropped as unfin
 test "an entry that doesn't fit the docket is damage" {
   create_with_two_batches()
   add([
-    each(Entry.accepted("R1"), :accepted("X"), :withdrawn("R1"), :received(restrict("R1", "B"))),
+    each(
+      Entry.accepted("R1"),
+      :accepted("X"),
+      :withdrawn("R1"),
+      :returned("R2", "why"),
+      :received(restrict("R1", "B")),
+    ),
   ])
   expect statuses() fails Damaged { line_number: 4 }
 }

@@ -132,6 +132,11 @@ pub fn Lines.leave(edit self, number: Number) -> List<Place> {
 
 pub fn Lines.has_founder(self, name: Str) -> Bool { @founders.has(name) }
 
+pub fn Lines.everyone_in(self, name: Str) -> List<Number> {
+  line = @members.get(name) else return []
+  line.keys()
+}
+
 pub fn Lines.front(self, name: Str) -> Number? {
   claim every number: Number { (result == number) == @leads(number, name) }
   claim if result is none {

@@ -179,6 +179,35 @@ test "a filing whose name has been taken is returned at once, and frees its grou
   })
 }
 
+test "a split that doesn't fit its new parcel is returned as soon as that exists" with scenarios {
+  with_registry(() => {
+    misfit = split("Misfit", "W", [("X", "0"), ("Y", "1")])
+    filed = [split_a(), merge("Stuck", "W Typo", "N"), misfit, restrict("R", "X")]
+    expect outcomes(work_on(filed).stdout) == ["S accepted", "Misfit returned", "R returned"]
+  })
+}
+
+// The first version wrote this. It kept Clash and Gone open after S had taken their name.
+const first_version_registry = [
+  `e5dba71e {"map":"A A B C\n"}`,
+  `a4f0fdb5 [{"received":{"type":"split","id":"S","parcel":"A","into":{"W":[[0,0]],"E":[[1,0]]}}},{"received":{"type":"merge","id":"Stuck","parcels":["W","Typo"],"into":"N"}},{"received":{"type":"merge","id":"Clash","parcels":["B","C"],"into":"W"}},{"received":{"type":"merge","id":"Gone","parcels":["B","C"],"into":"W"}},{"received":{"type":"restrict","id":"R","parcel":"B","restriction":"t"}}]`,
+  `5aa56dee [{"accepted":"S"}]`,
+  `606af87d [{"withdrawn":"Gone"}]`,
+]
+
+test "an old registry keeps its history, and the worker returns what it left open" with scenarios {
+  with_map(() => {
+    write_file("land", first_version_registry.join("\n") + "\n")
+    before = events(run_command("history land").stdout)
+    expect before[..5] == ["S queued", "Stuck parked", "Clash held", "Gone held", "R held"]
+    expect before[5..] == ["S accepted", "Gone withdrawn"]
+
+    expect outcomes(work_on([]).stdout) == ["Clash returned", "R accepted"]
+    expect events(run_command("history land").stdout)
+      == before + ["Clash returned", "R queued", "R accepted"]
+  })
+}
+
 test "a parked filing waits for a later run" with scenarios {
   with_registry(() => {
     parked = `{"id":"R","event":"parked","missing":["W"]}` + "\n"
