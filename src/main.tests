@@ -287,6 +287,16 @@ test "while the input is open, the worker outlasts an outage" with scenarios {
   })
 }
 
+test "reviews that keep timing out don't keep a later filing from its own" with scenarios {
+  with_registry(() => {
+    for id in ["1", "2"] { Reviews.delays[id] = 24h }
+    running = start_command("{work_command} --jobs 1 --timeout 2m")
+    running.type_text(as_input([restrict("1", "A"), restrict("2", "B"), restrict("3", "C")]))
+    _ = tasks.sleep(1h)
+    expect outcomes(running.stdout()) == ["3 accepted"]
+  })
+}
+
 test "a review that runs past --timeout is stopped" with scenarios {
   with_registry(() => {
     worked = work_on([split_a()], "--timeout 10s")
