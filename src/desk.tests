@@ -261,3 +261,40 @@ fn check_return(office: Office, number: Number, told: Notice) {
     .any(name => lost.has(name) and reason.starts_with("parcel {name} was never"))
   expect cause < number
 }
+
+// The filings are all unrelated, so each is queued from its arrival until it has a verdict.
+test "nobody is passed twice by one filing, or by one that came after it was due" (seed: u64) {
+  var rng = random.new(seed), now = Clock.monotonic(), reviews = List<Number>()
+  map = List.filled_by(20, column => "P{column}").join(" ")
+  var desk = Desk.new(Docket.new(grid.parse(map)), 1 + rng.below(3))
+
+  // For each filing that's due a review, the filings that may still start one before it does.
+  var may_pass = Map<Number, Set<Number>>()
+  for _ in 0..100 {
+    count = desk.state.cases.size
+    if count < 20 and (reviews.is_empty() or rng.below(3) == 0) {
+      _ = desk.reply_to(json.encode(restrict("{count}", "P{count}")))
+      may_pass[count] = Set.of(List.filled_by(count, number => Number(number)))
+    } else if not reviews.is_empty() {
+      number = reviews.remove(rng.below(reviews.size))
+      if rng.below(4) == 0 {
+        desk.end_review(number, :verdict(:accept), now)
+      } else {
+        desk.end_review(number, :no_verdict("it timed out"), now)
+        may_pass[number] = Set.of(List.filled_by(count, other => Number(other)))
+      }
+    }
+
+    now += 2m  // This is longer than any pause.
+    while desk.start_review(now) is some(Assignment { number, .. }) {
+      reviews.push(number)
+      expect may_pass.swap_remove(number) is not none
+      for waiting in may_pass.keys() {
+        expect may_pass[waiting].has(number)
+        may_pass[waiting].swap_remove(number)
+      }
+    }
+
+    expect may_pass.is_empty() or reviews.size == desk.max_reviews
+  }
+}
