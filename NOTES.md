@@ -44,7 +44,8 @@
   id stays free, and filings that depend on it stay parked.
 - An id is used once, so a corrected filing needs a new one. Withdrawing is refused during a review
   and after an outcome.
-- When reviewers are scarce, the oldest queued filing goes first.
+- When reviewers are scarce, the oldest queued filing goes first. One whose review failed goes behind
+  the filings that had been received by then, and behind the retries that were due before it.
 - A review with no verdict is tried again after 1 s, and the pause doubles up to a minute. Meanwhile
   the filing keeps its ground and frees its reviewer. Once the input has ended, one that has failed
   three times is left for the next run.

@@ -19,7 +19,7 @@ Request is Json { tag = :member("type") }
 pub type Desk {
   pub readonly state: Docket,
   max_reviews: Size,
-  to_review: SortedMap<Number, ()>,
+  to_review: SortedMap<Number, ()>,  // for the first time in this run
   in_review: Set<Number> = Set(),
   retries: Retries = Retries.new(),
   has_input_ended: Bool = false,
@@ -166,9 +166,15 @@ pub fn Desk.end_input(edit self) {
   @retries.wind_down()
 }
 
-pub fn Desk.next_retry(self) -> MonotonicTime? { @retries.next_time() }
+fn Desk.has_free_reviewer(self) -> Bool { @in_review.size < @max_reviews }
 
-// Returns the oldest queued filing, if a reviewer is free.
+// Returns when another try could start, if no news comes first.
+pub fn Desk.next_retry(self) -> MonotonicTime? {
+  if @has_free_reviewer() { @retries.next_time() } else { none }
+}
+
+// Returns the oldest queued filing, if a reviewer is free. One whose review failed counts as
+// received at that moment, so that filings which keep failing can't take all the reviewers.
 pub fn Desk.start_review(edit self, now: MonotonicTime) -> Assignment? {
   claim if result is some(assignment) { is_briefed(@state, assignment) }
 
@@ -178,19 +184,9 @@ pub fn Desk.start_review(edit self, now: MonotonicTime) -> Assignment? {
     @in_review.has(number) == ((old @in_review).has(number) or result?.number == number)
   }
 
-  while @retries.pop_due(now) is some(due) {
-    invariant @to_review.is_valid()
-    invariant every number: Number {
-      not (@to_review.has(number) and @retries.has(number))
-        and (@to_review.has(number) or @retries.has(number))
-          == ((old @to_review).has(number) or (old @retries).has(number))
-    }
-
-    _ = @to_review.put(due, ())
-  }
-
-  if @in_review.size >= @max_reviews { return none }
-  number = (try @to_review.pop_first()).key
+  if not @has_free_reviewer() { return none }
+  number =
+    @retries.pop_due(now, rival: @to_review.first()?.key) else (try @to_review.pop_first()).key
   @in_review.add(number)
   filing = @state.cases[number].filing
   @announce(Notice { id: filing.id(), event: :reviewing })
@@ -219,7 +215,7 @@ pub fn Desk.end_review(edit self, number: Number, answer: Answer, now: Monotonic
       for other in @state.put_in_doubt_by(number) { @return_if_ruled_out(other) }
     }
     :no_verdict(problem) => {
-      plan = match @retries.note_failure(number, now) {
+      plan = match @retries.note_failure(number, now, received: @state.cases.size) {
         some(pause) => "trying again in {pause}"
         none => "leaving it for the next run"
       }

@@ -21,7 +21,8 @@ pub type Retries {
     }
   }
 
-data Failures { count: Int, pause: Duration, next_try: MonotonicTime }
+// `received` is how many filings had been received by the last failure.
+data Failures { count: Int, pause: Duration, next_try: MonotonicTime, received: Size }
 
 pub spec fn Retries.has(self, number: Number) -> Bool {
   @failures.has(number) and @schedule.has((@failures[number].next_try, number))
@@ -34,7 +35,12 @@ pub fn Retries.new() -> Retries {
 }
 
 // Returns the time until the next try, or none if there won't be one.
-pub fn Retries.note_failure(edit self, number: Number, now: MonotonicTime) -> Duration? {
+pub fn Retries.note_failure(
+  edit self,
+  number: Number,
+  now: MonotonicTime,
+  received: Size,
+) -> Duration? {
   proved require not @has(number)
   claim every other: Number {
     @has(other) == if other == number { result is not none } else { (old self).has(other) }
@@ -46,7 +52,7 @@ pub fn Retries.note_failure(edit self, number: Number, now: MonotonicTime) -> Du
   }
 
   if @is_winding_down and count >= last_tries { return none }
-  @failures[number] = Failures { count, pause, next_try: now + pause }
+  @failures[number] = Failures { count, pause, next_try: now + pause, received }
   _ = @schedule.put((now + pause, number), ())
   pause
 }
@@ -73,12 +79,15 @@ pub fn Retries.wind_down(edit self) {
 
 pub fn Retries.next_time(self) -> MonotonicTime? { (try @schedule.first()).key.0 }
 
-pub fn Retries.pop_due(edit self, now: MonotonicTime) -> Number? {
+// Returns the filing that has been due the longest, unless `rival` should go first. That's the
+// oldest one that's waiting for its first try, and it does if it came before the other's failure.
+pub fn Retries.pop_due(edit self, now: MonotonicTime, rival: Number? = none) -> Number? {
   claim if result is some(due) { (old self).has(due) }
   claim every number: Number {
     @has(number) == (result != number and (old self).has(number))
   }
 
-  if (try @next_time()) > now { return none }
+  (time, number) = (try @schedule.first()).key
+  if time > now or (rival is some(untried) and untried < @failures[number].received) { return none }
   (try @schedule.pop_first()).key.1
 }

@@ -3,7 +3,7 @@ fn pauses(edit retries: Retries, number: Number, count: Int) -> List<Duration> {
   var now = Clock.monotonic(), found = List<Duration>()
   for _ in 0..count {
     _ = retries.pop_due(now)
-    pause = retries.note_failure(number, now) else break
+    pause = retries.note_failure(number, now, received: 2) else break
     expect retries.pop_due(now + pause - 1ms) is none
     found.push(pause)
     now += pause
