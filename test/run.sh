@@ -60,4 +60,10 @@ chmod +x with_helper
 echo '{"id":"H","type":"restrict","parcel":"West","restriction":"no signs"}' |
   "$PROGRAM" work county --reviewer ./with_helper > out
 grep -qF '"id":"H","event":"accepted"' out
-sleep 1
+
+# It counts too if the helper was started with a plain &, and so has the reviewer's output open.
+printf '#!/bin/sh\nsleep 3 &\necho accept\n' > with_helper
+echo '{"id":"H2","type":"restrict","parcel":"West","restriction":"no signs"}' |
+  "$PROGRAM" work county --reviewer ./with_helper --timeout 2s > out
+grep -qF '"id":"H2","event":"accepted"' out
+sleep 3
