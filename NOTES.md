@@ -46,6 +46,8 @@
   and after an outcome.
 - When reviewers are scarce, the oldest queued filing goes first. One whose review failed goes behind
   the filings that had been received by then, and behind the retries that were due before it.
+- A review ends when the reviewer exits. A process that it leaves running isn't stopped, and what
+  that prints counts as the reviewer's for just one more second.
 - A review with no verdict is tried again after 1 s, and the pause doubles up to a minute. Meanwhile
   the filing keeps its ground and frees its reviewer. Once the input has ended, one that has failed
   three times is left for the next run.

@@ -7,6 +7,9 @@ import ./docket { Verdict }
 import ./filings { Filing }
 import ./registry { Parcel }
 
+// How long to go on reading after a reviewer exits, in case a helper is passing its output on.
+const helper_patience = 1s
+
 pub data Reviewer { program: Setting, timeout: Duration }
 
 // A filing, and the parcels that it would change, as they are now.
@@ -26,8 +29,8 @@ pub fn Reviewer.check(self) {
 pub fn Reviewer.ask(self, brief: Brief) -> Answer {
   // Rule 4. A filing is accepted only by a reviewer that ran, printed just that, and exited with 0.
   claim if result is :verdict(:accept) {
-    any exec.run returned run {
-      run.status is :exited(0) and says_accept(run.unchecked_output)
+    (any exec.run returned run { is_acceptance(run) }) or any exec.run failed problem {
+      problem.reason is :output_incomplete and is_acceptance(problem.result)
     }
   }
 
@@ -40,14 +43,20 @@ pub fn Reviewer.ask(self, brief: Brief) -> Answer {
   }
 
   input = "{json.encode(brief)}\n"
-  run = exec.run("{@program}", options, timeout: @timeout, input: input.bytes) catch e {
-    return :no_verdict("{e.reason}")
+  stop = exec.StopOptions { read_after: helper_patience }
+  run = exec.run("{@program}", options, timeout: @timeout, input: input.bytes, stop: stop) catch e {
+    if e.reason is not :output_incomplete { return :no_verdict("{e.reason}") }
+    e.result  // It has exited, so all that it printed is here. A helper has the output open.
   }
 
   match run.status {
     :exited(0) => parse_answer(run.unchecked_output)
     else => :no_verdict("it exited with code {run.code()}")
   }
+}
+
+spec fn is_acceptance(run: exec.RunResult) -> Bool {
+  run.status is :exited(0) and says_accept(run.unchecked_output)
 }
 
 spec fn says_accept(output: [u8]) -> Bool { output.utf8_lossy().trim() == "accept" }
