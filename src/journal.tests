@@ -45,6 +45,14 @@ test "damage before the last write is reported, and the file is left alone" {
   expect Fs.files["registry"] == before
 }
 
+test "several spoiled lines at the end aren't dropped as one unfinished write" {
+  create_with_two_batches()
+  Fs.files["registry"] = Fs.files["registry"].replace("]\n", "]\r\n")
+  before = copy Fs.files["registry"]
+  expect add([]) fails Damaged { line_number: 2 }
+  expect Fs.files["registry"] == before
+}
+
 test "a whole last line that can't be read is damage, and isn't dropped as unfinished" {
   create_with_two_batches()
   Fs.files["registry"].extend(seal(`[{"sold":"R2"}]`))
