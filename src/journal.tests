@@ -1,3 +1,4 @@
+import random
 import system { FakeDisk, FakeLog }
 import ./samples { restrict }
 
@@ -51,6 +52,56 @@ test "several spoiled lines at the end aren't dropped as one unfinished write" {
   before = copy Fs.files["registry"]
   expect add([]) fails Damaged { line_number: 2 }
   expect Fs.files["registry"] == before
+}
+
+// Returns where each batch starts. The last has a text that's much like the start of one.
+fn create_with_three_batches() -> List<Size> {
+  create("registry", "A B")
+  var starts = List<Size>()
+  lookalike = `0123abcd [{"accepted":"R1"}] 0123abcd [{`
+  for entry in [
+    Entry.received(restrict("R1", "A")),
+    :accepted("R1"),
+    :received(restrict(lookalike, "B")),
+  ] {
+    starts.push(Fs.files["registry"].size)
+    add([entry])
+  }
+
+  starts
+}
+
+// Changes from one to a few bytes of this part of the file, to zeros, newlines or anything else.
+fn spoil(edit rng: random.Rng, from: Int, to: Int) {
+  edit file = Fs.files["registry"]
+  before = copy file
+  while file == before or rng.below(2) == 0 {
+    at = if rng.below(4) == 0 { to - 1 } else { from + rng.below(to - from) }
+    file[at] = [0, '\n', u8(rng.below(256))][rng.below(3)]
+  }
+}
+
+test "once a later write can be seen to start, no damage erases an earlier one" (seed: u64) {
+  var rng = random.new(seed)
+  [first, second, last] = create_with_three_batches() else panic("there are three")
+  size = Fs.files["registry"].size
+  spoil(edit rng, if rng.below(2) == 0 { first } else { second }, last)
+  seen = last + `0123abcd [{"received"`.size
+  if rng.below(2) == 0 { spoil(edit rng, seen, size) }
+  if rng.below(2) == 0 { Fs.files["registry"].truncate(seen + rng.below(size - seen)) }
+
+  before = copy Fs.files["registry"]
+  expect statuses() fails Damaged { .. }
+  expect add([]) fails Damaged { .. }
+  expect Fs.files["registry"] == before
+}
+
+test "however the last write is garbled, just that one is dropped" (seed: u64) {
+  var rng = random.new(seed)
+  last = create_with_three_batches()[2]
+  spoil(edit rng, last, Fs.files["registry"].size)
+  add([:received(restrict("R2", "X"))])
+  expect statuses() == [:accepted, :waiting]
 }
 
 test "a whole last line that can't be read is damage, and isn't dropped as unfinished" {
