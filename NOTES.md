@@ -54,5 +54,6 @@
 - Filings that are still parked or held when the input ends wait for the next run, and don't change
   the exit code.
 - `--jobs` is at most 1,000, and a registry has one worker at a time.
-- An incomplete or garbled end of the registry's file is taken for a write that a crash cut short. The
-  worker drops it, and says so. Damage anywhere else stops every command, and the file is left alone.
+- An incomplete or garbled end of the registry's file is taken for a write that a crash cut short,
+  unless a second write can be seen to start in it. The worker drops it, and says so. Any other damage
+  stops every command, and the file is left alone.

@@ -9,6 +9,8 @@ import ./filings { Filing }
 import ./grid
 import ./lines { Number }
 
+const checksum_size = 8
+
 data Header { map: Text }
 
 pub type Entry =
@@ -108,7 +110,7 @@ pub fn Journal.record(edit self, entries: List<Entry>) {
   @file.sync()
 }
 
-fn checksum(payload: [u8]) -> Text { Int(crc.crc32c(0, payload)).hex(8) }
+fn checksum(payload: [u8]) -> Text { Int(crc.crc32c(0, payload)).hex(checksum_size) }
 
 fn seal(payload: Str) -> Text { "{checksum(payload)} {payload}\n" }
 
@@ -118,17 +120,30 @@ fn unseal(line: [u8]) -> Str? {
   if sum == checksum(payload).bytes { payload.utf8() } else { none }
 }
 
+// Looks for a batch's start past the first one's, even among spoiled lines. The JSON has spaces
+// only in texts, and a quote in one is either escaped or ends it, so it's never followed by a word.
+fn has_second_write(tail: [u8]) -> Bool {
+  opening = ` [{"`
+  for at in checksum_size + 1..tail.size {
+    after = tail[at..].strip_prefix(opening) else continue
+    if after.size >= 4 and after[..4].all(byte => byte.is_letter()) { return true }
+  }
+
+  false
+}
+
 // Returns the docket, and where the last whole line ends. A crash can only spoil the last write, so
-// a bad line that's followed by a good one is damage.
+// a bad line is damage if another write starts after it, or inside it.
 fn replay<E>(file: io.File, observe: fn(Docket, [Number]) fails E) -> (Docket, Size) {
   var reader = file.reader(), line_number = 1, first_bad_line: Int? = none
   first_line = next_line(edit reader) else fail Damaged { line_number }
   var state = start_from(first_line) else fail Damaged { line_number }
-  var end = first_line.size
+  var end = first_line.size, tail = List<u8>()
   while next_line(edit reader) is some(line) {
     line_number += 1
     payload = unseal(line) else {
       first_bad_line = first_bad_line else line_number
+      tail.extend(line)
       continue
     }
 
@@ -142,6 +157,7 @@ fn replay<E>(file: io.File, observe: fn(Docket, [Number]) fails E) -> (Docket, S
     end += line.size
   }
 
+  if first_bad_line is some(bad) and has_second_write(tail) { fail Damaged { line_number: bad } }
   (state, end)
 }
 
