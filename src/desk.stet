@@ -205,6 +205,9 @@ pub fn Desk.end_review(edit self, number: Number, answer: Answer, now: Monotonic
 
   claim answer is :verdict(:accept) or identical(@state.registry, old @state.registry)
 
+  // A reviewer that breaks has decided nothing, about this filing or any other.
+  claim if answer is :no_verdict(_) { identical(@state, old @state) }
+
   @in_review.swap_remove(number)
   id = Text(@state.cases[number].filing.id())
   match answer {

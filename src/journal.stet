@@ -104,6 +104,7 @@ pub fn open(path: Path) -> (Journal, Docket) {
 pub fn Journal.record(edit self, entries: List<Entry>) {
   claim if succeeds and not entries.is_empty() { io.Appender.sync returned _ }
   claim before io.Appender.sync(_) { io.Appender.add returned _ }
+  claim before io.Appender.add(_, written) { written == seal(json.encode(entries)).bytes }
 
   if entries.is_empty() { return }
   @file.add(seal(json.encode(entries)))
