@@ -232,6 +232,46 @@ test "whatever happens at the desk, each filing is told once how it ended" (seed
   expect office.land.plots == serial.plots
 }
 
+test "in any order of arrival, a filing is returned or left waiting only for a reason" (seed: u64) {
+  var rng = random.new(seed)
+  var planned = model.plan(edit rng, 20)
+  rng.shuffle(edit planned)
+  planned.truncate(15 + rng.below(6))  // So some parcels are never proposed.
+  office = work_through(edit rng, planned)
+  state = office.desk.state
+
+  var stuck = List<Number>()
+  for number, case in state.cases {
+    if case.status.is_open() { stuck.push(number) }
+    :returned(why) = case.status else continue
+    if why.cause is some(cause) {
+      expect state.cases[cause].status is :rejected(_) | :returned(_) | :withdrawn
+      expect case.filing.needs().any(name => {
+        state.cases.any(
+          other => other.filing.creates().has(name) and not (other.status is :accepted)
+        )
+      })
+    } else if why.reason.ends_with("came later and has to wait for it") {
+      expect case.filing.needs().any(name => not is_proposed(planned[..number], name))
+    } else {
+      expect case.filing.defect() is not none or office.land.rules_out(case.filing)
+    }
+  }
+
+  // Whatever still waits can be traced to a parcel that no filing has proposed.
+  while stuck.find_where(number => state.wait_of(number).behind.all(n => not stuck.has(n)))
+      is some(at) {
+    wait = state.wait_of(stuck.remove(at))
+    expect not wait.behind.is_empty() or wait.missing.any(name => not is_proposed(planned, name))
+  }
+
+  expect stuck.is_empty()
+}
+
+fn is_proposed(planned: [Planned], name: Str) -> Bool {
+  Model.new().used_names.has(name) or planned.any(earlier => earlier.filing.creates().has(name))
+}
+
 // A cause is a filing that failed on its own account, and that this one depended on. The reason
 // says how it failed. With no cause, the filing has a fault of its own.
 fn check_return(office: Office, number: Number, told: Notice) {

@@ -117,6 +117,18 @@ test "a parked filing is returned if the one that it needs would wait for it" {
   expect docket.queued() == "S" and docket.status("R") is :waiting
 }
 
+// NOTES.md asks the owner about this.
+test "a circle is broken when it forms, even if a verdict would have opened it" {
+  filed = [split_a("S1"), merge("Early", "X C", "N"), merge("M", "C B E", "K")]
+  late = split("S2", "B", [("X", "2"), ("Y", "3")])
+  var quick = docket_with(filed), slow = docket_with(filed + [late])
+  quick.reject("S1")
+  _ = quick.receive(late)
+  slow.reject("S1")
+  expect quick.queued() == "S2" and quick.status("Early") is :waiting
+  expect slow.queued() == "S2" and slow.status("Early") is :returned(_)
+}
+
 test "filings that each need the other's parcel are both returned" {
   docket = docket_with([merge("M1", "X A", "Y"), merge("M2", "Y B", "X")])
   expect docket.cases.all(case => case.status is :returned(_))
