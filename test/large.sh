@@ -48,3 +48,13 @@ for position in 'n' '50001 - n' 'n % 2 ? n + 1 : n - 1'; do
       print "{\"id\":\"the_end\",\"type\":\"restrict\",\"parcel\":\"c1\",\"restriction\":\"x\"}"
     }' | expect_count strip reject returned 50001
 done
+
+# Strips are split off one parcel and merged into another, and all the mergers arrive first.
+echo "r0 r0 c0" > pair
+awk 'BEGIN {
+  for (i = 0; i < 50000; i++)
+    printf "{\"id\":\"m%d\",\"type\":\"merge\",\"parcels\":[\"c%d\",\"x%d\"],\"into\":\"c%d\"}\n", i, i, i, i + 1
+  for (i = 0; i < 50000; i++)
+    printf "{\"id\":\"s%d\",\"type\":\"split\",\"parcel\":\"r%d\",\"into\":{\"x%d\":[[0,0]],\"r%d\":[[1,0]]}}\n", i, i, i, i + 1
+  print "{\"id\":\"the_end\",\"type\":\"restrict\",\"parcel\":\"c1\",\"restriction\":\"x\"}"
+}' | expect_count pair reject returned 100000
