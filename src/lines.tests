@@ -1,3 +1,5 @@
+import random
+
 test "a filing has its turn at the front of all its lines" {
   var lines = Lines.new()
   lines.join(0, ["A"], [])
@@ -33,4 +35,39 @@ test "a circle is found through the filings between" {
   expect lines.deadlocked_with(3) == 1
   _ = lines.leave(1)
   expect lines.deadlocked_with(3) is none
+}
+
+// Returns all the filings that this one waits for, directly or through others.
+fn all_ahead(lines: Lines, number: Number) -> Set<Number> {
+  var found = Set.of(lines.just_ahead(number)), done = 0
+  while done < found.size {
+    found.extend(lines.just_ahead(found.key_at(done)))
+    done += 1
+  }
+
+  found
+}
+
+test "a deadlock is found exactly when there's a circle" (seed: u64) {
+  var rng = random.new(seed), lines = Lines.new(), proposed = Set<Text>()
+  for number in 0..60 {
+    names = Set.of(List.filled_by(1 + rng.below(3), _ => "P{rng.below(50)}")).keys()
+    founded = names.filter(name => rng.below(2) == 0 and not proposed.has(name))
+    proposed.extend(founded)
+    lines.join(number, names, founded)
+    while not lines.has_turn(number) {
+      is_circle = all_ahead(lines, number).has(number)
+      early = lines.deadlocked_with(number) else {
+        expect not is_circle
+        break
+      }
+
+      expect all_ahead(lines, number).has(early) and all_ahead(lines, early).has(number)
+      _ = lines.leave(early)
+    }
+
+    if rng.below(4) == 0 {
+      _ = lines.leave(lines.names.key_at(rng.below(lines.names.size)))
+    }
+  }
 }

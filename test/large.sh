@@ -49,12 +49,35 @@ for position in 'n' '50001 - n' 'n % 2 ? n + 1 : n - 1'; do
     }' | expect_count strip reject returned 50001
 done
 
-# Strips are split off one parcel and merged into another, and all the mergers arrive first.
+# Strips are split off one parcel, and the mergers that need them come early. Those form a chain, or
+# are a single wide one. Each filing is printed after its place in the order of arrival.
 echo "r0 r0 c0" > pair
+strips() {
+  shape=$1 merger_place=$2 split_place=$3 expected=$4
+  echo "$shape, with mergers at $merger_place and splits at $split_place"
+  awk -v shape="$shape" 'BEGIN {
+    n = 50000
+    if (shape == "wide") printf "0 {\"id\":\"m\",\"type\":\"merge\",\"into\":\"c1\",\"parcels\":[\"c0\""
+    for (i = 0; i < n; i++) {
+      if (shape == "wide") printf ",\"x%d\"%s", i, i == n - 1 ? "]}\n" : ""
+      else printf "%d {\"id\":\"m%d\",\"type\":\"merge\",\"parcels\":[\"c%d\",\"x%d\"],\"into\":\"c%d\"}\n", '"$merger_place"', i, i, i, i + 1
+    }
+    for (i = 0; i < n; i++)
+      printf "%d {\"id\":\"s%d\",\"type\":\"split\",\"parcel\":\"r%d\",\"into\":{\"x%d\":[[0,0]],\"r%d\":[[1,0]]}}\n", '"$split_place"', i, i, i, i + 1
+    print 9 * n, "{\"id\":\"the_end\",\"type\":\"restrict\",\"parcel\":\"c1\",\"restriction\":\"x\"}"
+  }' | sort -n | cut -d ' ' -f 2- | expect_count pair reject returned "$expected"
+}
+
+strips chain 'i' 'n + i' 100000
+strips chain 'i' '2 * n - i' 100000
+strips chain '2 * n - i' 'i' 100000
+strips chain 'i * 7919 % n' 'i * 7907 % n' 100000
+strips wide 0 '1 + i' 50001
+strips wide 0 'n - i' 50001
+
+# Each of 50,000 early mergers would wait in a circle with the one split.
 awk 'BEGIN {
   for (i = 0; i < 50000; i++)
-    printf "{\"id\":\"m%d\",\"type\":\"merge\",\"parcels\":[\"c%d\",\"x%d\"],\"into\":\"c%d\"}\n", i, i, i, i + 1
-  for (i = 0; i < 50000; i++)
-    printf "{\"id\":\"s%d\",\"type\":\"split\",\"parcel\":\"r%d\",\"into\":{\"x%d\":[[0,0]],\"r%d\":[[1,0]]}}\n", i, i, i, i + 1
-  print "{\"id\":\"the_end\",\"type\":\"restrict\",\"parcel\":\"c1\",\"restriction\":\"x\"}"
-}' | expect_count pair reject returned 100000
+    printf "{\"id\":\"m%d\",\"type\":\"merge\",\"parcels\":[\"x\",\"r0\"],\"into\":\"n%d\"}\n", i, i
+  print "{\"id\":\"s\",\"type\":\"split\",\"parcel\":\"r0\",\"into\":{\"x\":[[0,0]],\"y\":[[1,0]]}}"
+}' | expect_count pair accept returned 50000
