@@ -18,6 +18,9 @@ pub type Lines {
   // The first filing to propose a name is its founder. It leads that name's line, since those that
   // came before it can only be waiting for the parcel to exist.
   founders: Map<Text, Number> = Map(),
+  // A filing that's waiting has no higher a rank than those behind it, once `deadlocked_with` has
+  // found no circle through it. Ranks only shorten that search, and never decide a turn.
+  ranks: Map<Number, Int> = Map(),
 }
   claim every _, line in @members { line.is_valid() }
   claim every number: Number, name: Text {
@@ -88,6 +91,7 @@ pub fn Lines.join(edit self, number: Number, names: [Text], founded: [Text]) {
   }
 
   @names[number] = names
+  @ranks[number] = @just_ahead(number).map(other => @ranks[other]).max() else 0
 }
 
 // Returns the places that are now at the front of the lines that it left.
@@ -107,6 +111,7 @@ pub fn Lines.leave(edit self, number: Number) -> List<Place> {
   }
 
   names = @names.swap_remove(number) else panic("a filing leaves only once")
+  @ranks.swap_remove(number)
   for at, name in names {
     invariant every _, line in @members { line.is_valid() }
     invariant every other: Number, line: Text {
@@ -192,38 +197,62 @@ fn Lines.just_behind(self, number: Number) -> List<Number> {
 
 // Returns a filing that's behind this founder in one line, while the founder waits for it through
 // others. Neither could ever have its turn. Only a founder passes anyone, so there's no other way
-// for filings to wait in a circle.
-pub fn Lines.deadlocked_with(self, founder: Number) -> Number? {
+// for filings to wait in a circle. The founder has to be the latest to join, and if it's waiting,
+// this has to return none before another joins.
+pub fn Lines.deadlocked_with(edit self, founder: Number) -> Number? {
   claim if result is some(early) { @passes(founder, early) }
+  claim identical(self, Lines { ..old self, ranks: @ranks })
 
-  var passed = Set<Number>()
-  for name in @names[founder] {
-    invariant every other in passed { @passes(founder, other) }
+  // Ranks never fall on the way from a passed filing to the founder, so a circle lies within these.
+  passed = @just_behind(founder)
+  lowest = try passed.map(number => @ranks[number]).min()
+  highest = @ranks[founder]
+  if highest < lowest { return none }
 
-    if @founders.get(name) != founder { continue }
-    for entry in @members[name].iter() {
-      invariant every other in passed { @passes(founder, other) }
-      invariant every left in _rest.entries() { @members[name].has(left.key) }
-
-      prove stands_in(@members, entry.key, name)
-      prove @holds(entry.key, name)
-
-      // A filing that's in no other line can't be what closes a circle.
-      if entry.key != founder and @names[entry.key].size > 1 { passed.add(entry.key) }
+  // It searches from both ends with equal effort, so that a long backlog or a wide merger on just
+  // one side costs nothing.
+  var ahead = Search { found: Set.of([founder]) }
+  var behind = Search { found: Set.of(passed.filter(number => @ranks[number] <= highest)) }
+  while ahead.next() is some(first) and (behind.next() is not none or behind.found.has(founder)) {
+    if behind.next() is some(last)
+        and behind.work + @names[last].size < ahead.work + @names[first].size {
+      behind.advance(
+        @names[last].size,
+        @just_behind(last).filter(number => @ranks[number] <= highest),
+      )
+      continue
     }
+
+    reached = @just_ahead(first).filter(number => @ranks[number] >= lowest)
+    if reached.first_where(number => @is_passed_by(number, founder)) is some(early) { return early }
+    ahead.advance(@names[first].size, reached)
   }
 
-  // It searches from both ends, so that a long backlog on just one side costs nothing.
-  var ahead = Set.of([founder]), behind = copy passed, step = 0
-  while step < ahead.size and (step < behind.size or behind.has(founder)) {
-    for number in @just_ahead(ahead.key_at(step)) {
-      if passed.has(number) { return number }
-      ahead.add(number)
-    }
-
-    if step < behind.size { behind.extend(@just_behind(behind.key_at(step))) }
-    step += 1
+  // The side that ran out moves clear of the other, so the next search needn't cover it again.
+  if ahead.next() is none {
+    for number in ahead.found { @ranks[number] = lowest - 1 }
+  } else {
+    for number in behind.found { @ranks[number] = highest + 1 }
   }
 
   none
+}
+
+fn Lines.is_passed_by(self, number: Number, founder: Number) -> Bool {
+  claim if result { @passes(founder, number) }
+
+  number != founder and @names[number].any(name => @founders.get(name) == founder)
+}
+
+// One end of a breadth-first search. `work` counts the lines that it has looked in.
+data Search { found: Set<Number>, done: Int = 0, work: Int = 0 }
+
+fn Search.next(self) -> Number? {
+  if @done < @found.size { @found.key_at(@done) } else { none }
+}
+
+fn Search.advance(edit self, work: Size, reached: [Number]) {
+  @done += 1
+  @work += work
+  @found.extend(reached)
 }

@@ -55,7 +55,7 @@ test "a deadlock is found exactly when there's a circle" (seed: u64) {
     founded = names.filter(name => rng.below(2) == 0 and not proposed.has(name))
     proposed.extend(founded)
     lines.join(number, names, founded)
-    while not lines.has_turn(number) {
+    loop {
       is_circle = all_ahead(lines, number).has(number)
       early = lines.deadlocked_with(number) else {
         expect not is_circle
