@@ -10,6 +10,17 @@
 - **How long may a filing stay parked?** SPEC.md gives no limit, so it stays until its parcel is
   created, the filing that would create it fails, or it's withdrawn. Meanwhile it holds later filings
   that use any of the same names, so a merger with a misspelled parcel has to be withdrawn.
+- **When is a circle of waits broken?** If a parked filing and the later one that creates its parcel
+  would wait for each other, the parked one is returned at once, and has to be filed again. A verdict
+  that's still to come might have returned a filing between them and opened the circle, so this
+  outcome can depend on timing. The alternative is to hold them all until those verdicts are in.
+- **Which parcel does a contested name mean?** If two filings on different ground propose one name,
+  a filing on that name applies to whichever parcel got it, even if its filer meant the other. The
+  alternative is for a filing to say which filing it depends on.
+- **Should a garbled last line of the registry stop the worker?** A power cut can leave one, so it's
+  dropped, and the worker restarts unattended. But later damage to just the last write, or damage that
+  wipes out the starts of the last few, looks the same, and what they recorded is lost. The commands
+  that only read leave it out without a word. The alternative is to stop until someone has looked.
 - **Does a merger spread a restriction over the whole new parcel?** Taken as no: a restriction stays
   on the squares that it was put on, and a parcel inherits it for just those.
 - **Does a filing on a parcel that was since split or merged pass to its successors?** Taken as no:
@@ -38,8 +49,6 @@
   parcels. Otherwise it's returned without a review, as soon as its fault can be seen.
 - A filing that names a parcel whose split or merger has already fallen through is returned, not
   parked, unless another filing to create it was received in between.
-- If a parked filing and the later one that creates its parcel would wait for each other, the parked
-  one is returned.
 - A line that isn't a well-formed filing, or has an unknown field, is refused and isn't recorded. Its
   id stays free, and filings that depend on it stay parked.
 - An id is used once, so a corrected filing needs a new one. Withdrawing is refused during a review
@@ -53,7 +62,8 @@
   three times is left for the next run.
 - Filings that are still parked or held when the input ends wait for the next run, and don't change
   the exit code.
-- `--jobs` is at most 1,000, and a registry has one worker at a time.
+- `--jobs` is at most 1,000, and a registry has one worker at a time. A review takes about four open
+  files, and one that can't start for lack of them counts as failed.
 - An incomplete or garbled end of the registry's file is taken for a write that a crash cut short,
   unless a second write can be seen to start in it. The worker drops it, and says so. Any other damage
   stops every command, and the file is left alone.

@@ -77,7 +77,7 @@ Proved, for any filings and any timing of the verdicts:
 - **Acceptance.** A parcel or a restriction changes only when a filing is accepted. An accepted filing
   takes effect once, as it was filed, and no outcome is ever changed. The worker accepts a filing only
   when that's the answer to its review. That answer is given only if the reviewer, asked about that
-  filing, printed `accept` and exited with 0.
+  filing, printed `accept` and exited with 0. A review with no verdict changes no filing.
 - **Returns.** No filing stays open for a parcel whose split or merger has fallen through, unless
   another filing has created that parcel, or is ahead of it and still proposes to. When one filing
   arrives or ends, others can only go from waiting to queued or returned.
@@ -97,11 +97,17 @@ Only tested:
 
 - That no filing is returned without need, and that each return has the right reason and cause.
   Random filings, with random timing, withdrawals, failed reviews and restarts, end just as they do in
-  a plain model that takes one at a time.
+  a plain model that takes one at a time. That leaves out filings which come early: one of those can
+  be returned for a wait that a later verdict would have ended, as NOTES.md explains.
+- That a filing is returned as soon as the registry rules it out, so that it holds nobody up.
 - That filings which come early never wait for each other in a circle.
-- That every queued filing gets its review: retries, the oldest going first, and `--jobs`.
+- That every queued filing gets its review, however often others fail: retries, their order, and
+  `--jobs`. And that a verdict counts whatever the reviewer leaves running.
 - Carrying briefs and answers between the worker's tasks, and all input and output. That includes the
   JSON that a reviewer or a user reads, a parcel's `from`, and that each outcome is printed once.
-- That nothing reported is lost or done twice, under simulated kills, power cuts and disk failures.
-- Size: the scripts in test/ use a million squares and backlogs of 50,000 filings. The whole history
-  is kept in memory, at about 1 KB a filing and 300 bytes a square, and each command reads all of it.
+- That nothing reported is lost or done twice, under simulated kills, power cuts and disk failures,
+  and that damage to the registry's file is told from an unfinished write, where it can be.
+- Size: the scripts in test/ use a million squares and backlogs of up to 100,000 filings. The whole
+  history is kept in memory, and each command reads all of it. That's about 1 KB a filing and 300
+  bytes a square. Each restriction adds about 10 bytes for every square that it covers, and about 20
+  more while its parcel is being described.
